@@ -1,0 +1,28 @@
+# Notes
+
+## Open questions
+SPEC.md leaves these open. Each has the answer that the program follows today.
+
+1. **Is the earlier of two conflicting claims still paid while the clerk decides?** No. Both wait,
+   so the order in which timesheets arrive never matters. Until the decision, that half day earns
+   nothing and counts toward no run, and pay that was already posted for it (or for a run that
+   depended on it) is taken back. The decision restores it.
+2. **Does half a day keep a run going?** Yes. A school day counts toward a class's run if the
+   teacher covered that class for either half, so a mornings-only class can earn the higher rate.
+3. **Is work on a holiday or a weekend paid?** No. The record is kept and shown to the clerk, and
+   it's paid if the calendar later makes that date a school day.
+4. **Which period gets a change that arrived before the cutoff, if payroll stalls until after it?**
+   The next one, because the closed one can't be rewritten.
+5. **What does the payroll service offer?** The contract in README.md is assumed. Above all, it
+   keeps at most one adjustment for each id.
+
+## Rules that must always hold
+1. My posted lines add up, to the cent, to what my processed records earn, as soon as payroll has
+   caught up. No stall, retry or crash pays me twice or leaves me short.
+2. If I cover one class for enough school days in a row, the whole run earns the higher rate. A
+   holiday or a weekend never breaks my run.
+3. Two schools' claims for the same half day are never both paid.
+4. A closed period is never rewritten. Later changes go into the next open one.
+5. A record that we send late, twice or after its own correction gives the same pay as if we had
+   sent it once and in order.
+6. No timesheet is lost. Each row is either processed or reported with a reason.
