@@ -1,0 +1,32 @@
+// Sample data that the tests share.
+import json
+import time { Date }
+import ./district { District }
+
+// Three days make a long run. Friday 12 February and Monday 15 February are holidays. A scenario
+// test begins on 1 March at 09:00, when January is closed and February has an hour left.
+pub const district_json = """
+  \{
+    "year": "2026-27",
+    "calendar": \{
+      "first_day": "2027-01-25",
+      "last_day": "2027-03-05",
+      "holidays": ["2027-02-12", "2027-02-15"]
+    },
+    "rates": \{"daily": 100.01, "long_term": 150.00, "long_term_days": 3},
+    "periods": [
+      \{"name": "jan", "last_day": "2027-01-31", "cutoff": "2027-02-01T10:00:00Z"},
+      \{"name": "feb", "last_day": "2027-02-28", "cutoff": "2027-03-01T05:00:00-05:00"},
+      \{"name": "mar", "last_day": "2027-03-31", "cutoff": "2027-04-01T10:00:00Z"},
+      \{"name": "late", "last_day": "2027-12-31", "cutoff": "2127-01-01T10:00:00Z"}
+    ]
+  }
+  """
+
+pub fn sample_district() -> District {
+  json.decode_strict<District>(district_json) catch e { panic("the sample is valid: {e}") }
+}
+
+pub fn date(text: Str) -> Date { Date.parse(text) else panic("that's a date") }
+
+pub fn feb(day: Int) -> Date { Date.of(2027, 2, day) else panic("that's in February") }
