@@ -1,6 +1,7 @@
 // Sample data that the tests share.
 import json
 import time { Date }
+import ./days { Decision, Half, Name, Record }
 import ./district { District }
 
 // Three days make a long run. Friday 12 February and Monday 15 February are holidays. A scenario
@@ -30,3 +31,19 @@ pub fn sample_district() -> District {
 pub fn date(text: Str) -> Date { Date.parse(text) else panic("that's a date") }
 
 pub fn feb(day: Int) -> Date { Date.of(2027, 2, day) else panic("that's in February") }
+
+// Ann's record for a day in February. An empty class means that she didn't work that half.
+pub fn record(school: Str, day: Int, morning: Str, afternoon: Str, revision: Int = 1) -> Record {
+  Record {
+    school,
+    teacher: "ANN",
+    date: feb(day),
+    revision,
+    morning: Name.of(morning),
+    afternoon: Name.of(afternoon),
+  }
+}
+
+pub fn decision(day: Int, half: Half, school: Str, claimants: List<Name>) -> Decision {
+  Decision { teacher: "ANN", date: feb(day), half, school, claimants }
+}
