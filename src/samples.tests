@@ -47,3 +47,7 @@ pub fn record(school: Str, day: Int, morning: Str, afternoon: Str, revision: Int
 pub fn decision(day: Int, half: Half, school: Str, claimants: List<Name>) -> Decision {
   Decision { teacher: "ANN", date: feb(day), half, school, claimants }
 }
+
+pub fn sheet(rows: [Text]) -> Text {
+  "school,teacher,date,revision,morning,afternoon\n{rows.join("\n")}\n"
+}
