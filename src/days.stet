@@ -41,6 +41,13 @@ pub fn Record.class(self, half: Half) -> Class? {
   Class { school: @school, name }
 }
 
+pub fn Day.arrival(self, record: Record) -> Arrival {
+  had = @records.get(record.school) else return :newer
+  if had.revision < record.revision { return :newer }
+  if had.revision > record.revision { return :outdated }
+  if had == record { :repeated } else { :contradictory }
+}
+
 pub fn Day.add(edit self, record: Record) -> Arrival {
   // Only a higher revision replaces what a school has said, and it always does.
   claim (result is :newer)
@@ -55,14 +62,9 @@ pub fn Day.add(edit self, record: Record) -> Arrival {
     other == record.school or @records.get(other) == (old @records).get(other)
   }
 
-  if @records.get(record.school) is some(had) {
-    if had == record { return :repeated }
-    if had.revision == record.revision { return :contradictory }
-    if had.revision > record.revision { return :outdated }
-  }
-
-  @records[record.school] = record
-  :newer
+  arrival = @arrival(record)
+  if arrival is :newer { @records[record.school] = record }
+  arrival
 }
 
 pub fn Day.decide(edit self, decision: Decision) { @decisions[decision.half] = decision }
@@ -101,3 +103,5 @@ pub fn Day.paid_class(self, half: Half) -> Class? {
 pub fn Day.waits_for_clerk(self, half: Half) -> Bool {
   @claims(half).size > 1 and @paid_class(half) is none
 }
+
+pub fn Day.is_claimed(self) -> Bool { Half.all.any(half => not @claims(half).is_empty()) }

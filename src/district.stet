@@ -63,7 +63,7 @@ pub fn Calendar.school_days(self) -> List<Date> {
 }
 
 // Returns the period that pays for work on `date`: its own, or the next one that's still open.
-pub fn open_period(periods: [Period], closed: [Text], date: Date) -> Text? {
+pub fn open_period(periods: [Period], closed: [Code], date: Date) -> Code? {
   claim if result is some(name) {
     not closed.has(name) and periods.any(period => period.name == name and date <= period.last_day)
   }

@@ -1,0 +1,206 @@
+// All that the worker knows. The books change only by events, so replaying those rebuilds them.
+import bytes { Bytes }
+import json { Json }
+import time { Date }
+import ./days { Day, Decision, Record }
+import ./district { Code, District }
+import ./ledger { Ledger, OutOfTurn }
+import ./pay { Line }
+
+pub type Event =
+  | configured(District)
+  | recorded(Record)
+  | decided(Decision)
+  | closed(period: Code)
+  | issued(teacher: Code, lines: List<Line>)
+  | confirmed(teacher: Code, periods: List<Code>)
+  | abandoned(teacher: Code)
+
+pub Event is Bytes
+
+pub data Account { days: Map<Date, Day> = Map(), ledger: Ledger = Ledger.new() }
+
+pub type Books {
+  pub readonly district: District,
+  pub readonly closed: List<Code> = [],
+  pub readonly accounts: Map<Code, Account> = Map(),
+  pub readonly unsaved: List<Event> = [],
+}
+  // A period that has closed stays closed, whatever happens to the clock or the district's file.
+  claim every method {
+    every period in old @closed { @closed.has(period) }
+  }
+
+// An adjustment as payroll sees it.
+pub data Adjustment { id: Text, teacher: Code, lines: List<Entry> }
+pub data Entry { date: Date, cents: Int, period: Code }
+pub Adjustment is Json
+
+// The input is well formed, but the books can't take it.
+pub data Refused { reason: Text }
+
+pub fn Books.new(district: District) -> Books {
+  Books { district, unsaved: [:configured(district)] }
+}
+
+// Makes a change that has already been saved.
+pub fn Books.replay(edit self, event: Event) {
+  claim event is :configured(_) or @district == old @district
+  claim @closed == if event is :closed(period) { old @closed + [period] } else { old @closed }
+
+  match event {
+    :configured(terms) => @district = terms
+    :recorded(record) => _ = day_in(edit @accounts, record.teacher, record.date).add(record)
+    :decided(decision) => day_in(edit @accounts, decision.teacher, decision.date).decide(decision)
+    :closed(period) => @closed.push(period)
+    :issued(teacher, lines) => ledger_in(edit @accounts, teacher).issue(lines)
+    :confirmed(teacher, periods) => ledger_in(edit @accounts, teacher).confirm(periods)
+    :abandoned(teacher) => ledger_in(edit @accounts, teacher).abandon()
+  }
+}
+
+fn day_in(edit accounts: Map<Code, Account>, teacher: Code, date: Date) -> edit Day {
+  accounts.get_or_insert(teacher, Account {}).days.get_or_insert(date, Day.new())
+}
+
+fn ledger_in(edit accounts: Map<Code, Account>, teacher: Code) -> edit Ledger {
+  accounts.get_or_insert(teacher, Account {}).ledger
+}
+
+fn Books.change(edit self, event: Event) {
+  claim event is :configured(_) or @district == old @district
+  claim @closed == if event is :closed(period) { old @closed + [period] } else { old @closed }
+
+  @replay(event) catch OutOfTurn(_) { panic("the worker settles one adjustment at a time") }
+  @unsaved.push(event)
+}
+
+pub fn Books.take_unsaved(edit self) -> List<Event> { replace(edit @unsaved, []) }
+
+pub fn Books.day(self, teacher: Str, date: Date) -> read Day? {
+  account = try @accounts.get(teacher)
+  account.days.get(date)
+}
+
+// Takes a corrected calendar, rates or periods. They apply to the whole year.
+pub fn Books.configure(edit self, terms: District) {
+  if terms == @district { return }
+
+  // Next year's file, left in this year's folder, would otherwise take back everyone's pay.
+  if terms.year != @district.year {
+    fail Refused {
+      reason: "these books are for {@district.year}, and each year needs its own folder",
+    }
+  }
+
+  for teacher, account in @accounts {
+    for date, day in account.days {
+      if day.is_claimed() and not terms.calendar.is_in_year(date) {
+        fail Refused { reason: "the year has to include {date}, when {teacher} worked" }
+      }
+    }
+  }
+
+  @change(:configured(terms))
+}
+
+pub fn Books.submit(edit self, record: Record) {
+  if not @district.calendar.is_in_year(record.date) {
+    fail Refused { reason: "{record.date} is outside the school year" }
+  }
+
+  match @day(record.teacher, record.date)?.arrival(record) else :newer {
+    :newer => @change(:recorded(record))
+    :repeated | :outdated => {}
+    :contradictory => fail Refused {
+      reason: "revision {record.revision} was already sent with other classes, so use a higher one",
+    }
+  }
+}
+
+// Takes the clerk's decision, if it settles the claims as they now stand.
+pub fn Books.decide(edit self, decision: Decision) {
+  var day = copy @day(decision.teacher, decision.date) else Day.new()
+  if day.claims(decision.half).size < 2 { fail Refused { reason: "that half day has no conflict" } }
+
+  day.decide(decision)
+  if day.waits_for_clerk(decision.half) {
+    schools = day.claims(decision.half).map(class => class.school).join(", ")
+    fail Refused { reason: "that half day is now claimed by {schools}" }
+  }
+
+  @change(:decided(decision))
+}
+
+pub fn Books.close_periods(edit self, now: Moment) {
+  claim every period in @district.periods {
+    if period.cutoff <= now { @closed.has(period.name) }
+  }
+
+  for at, period in copy @district.periods {
+    invariant @district == old @district
+    invariant every done in @district.periods[..at] {
+      if done.cutoff <= now { @closed.has(done.name) }
+    }
+
+    if period.cutoff <= now and not @closed.has(period.name) { @change(:closed(period.name)) }
+  }
+}
+
+// What the teacher's records earn, less what payroll has posted.
+pub fn Books.owed(self, teacher: Str) -> List<Line> {
+  claim if @accounts.get(teacher) is some(account) {
+    every date: Date {
+      ledger.total_on(account.ledger.posted_lines(), date) + ledger.total_on(result, date)
+        == ledger.total_on(pay.earnings(account.days, @district), date)
+    }
+  }
+
+  account = @accounts.get(teacher) else return []
+  ledger.difference(pay.earnings(account.days, @district), account.ledger.posted_lines())
+}
+
+pub fn Books.has_pending(self, teacher: Str) -> Bool {
+  @accounts.get(teacher) is some(account) and not account.ledger.pending.is_empty()
+}
+
+// Turns what's owed into the teacher's next adjustment, unless one is still pending.
+pub fn Books.issue(edit self, teacher: Code) {
+  if @has_pending(teacher) { return }
+  lines = @owed(teacher)
+  if not lines.is_empty() { @change(:issued(teacher, lines)) }
+}
+
+// Returns the pending adjustment, addressed to periods that are open, or none if a line has no such
+// period. The periods are chosen afresh for each attempt, and the id stays the same. So if an
+// attempt got through just before the cutoff, payroll knows the next one for a repeat.
+pub fn Books.address(self, teacher: Code) -> Adjustment? {
+  require @has_pending(teacher)
+  claim if result is some(adjustment) {
+    adjustment.lines.map(entry => Line { date: entry.date, cents: entry.cents })
+      == @accounts[teacher].ledger.pending
+  }
+
+  claim if result is some(adjustment) {
+    every entry in adjustment.lines { not @closed.has(entry.period) }
+  }
+
+  dealings = @accounts[teacher].ledger
+  var lines = List<Entry>()
+  for line in dealings.pending {
+    period = try district.open_period(@district.periods, @closed, line.date)
+    lines.push(Entry { date: line.date, cents: line.cents, period })
+  }
+
+  Adjustment { id: @adjustment_id(teacher, dealings.last_number), teacher, lines }
+}
+
+pub fn Books.adjustment_id(self, teacher: Str, number: Int) -> Text {
+  "{@district.year}.{teacher}.{number}"
+}
+
+pub fn Books.confirm(edit self, teacher: Code, periods: [Code]) {
+  @change(:confirmed(teacher, copy periods))
+}
+
+pub fn Books.abandon(edit self, teacher: Code) { @change(:abandoned(teacher)) }
