@@ -1,0 +1,45 @@
+// Keeps the books on disk, as the list of all their events.
+import bytes
+import error
+import server/wal
+import ./books { Books, Event }
+
+pub unique type Journal { log: wal.BlockingLog }
+
+// Opens the journal for the one process that may write it. There are no books if it's new.
+pub fn open(folder: Path) -> (Journal, Books?) {
+  var found: Books? = none
+  log = wal.open_blocking("{folder}/journal", "events", saved => replay(edit found, saved))
+  (Journal { log }, found)
+}
+
+// Reads the books, even while a worker is writing them.
+pub fn read(folder: Path) -> Books {
+  var found: Books? = none
+  wal.read("{folder}/journal", "events", saved => replay(edit found, saved))
+  found else fail error.other("the journal is empty")
+}
+
+// Saves all of the books' new events or none. After a failure the books are ahead of the disk, so
+// the worker has to stop.
+pub fn Journal.save(edit self, edit current: Books) {
+  events = current.take_unsaved()
+  if not events.is_empty() { @log.append(bytes.encode(events)) }
+}
+
+fn replay(edit found: Books?, saved: [u8]) -> Bool {
+  events = bytes.try_decode<List<Event>>(saved) else return false
+  if found is none {
+    some(:configured(terms)) = events.first() else return false
+    var first = Books.new(terms)
+    _ = first.take_unsaved()
+    found = first
+  }
+
+  edit current = found else panic("the books were just made")
+  for event in events {
+    current.replay(event) catch _ { return false }
+  }
+
+  true
+}
