@@ -1,0 +1,69 @@
+// Whose adjustment goes to payroll next.
+import backoff
+import ./district { Code }
+
+pub const max_sending = 8
+const first_retry = 2s
+const longest_retry = 5m
+const retry_after_refusal = 1h  // Someone has to mend the cause, such as an unknown teacher.
+
+data Turn { due: MonotonicTime, failures: Int = 0 }
+
+pub type Schedule {
+  gather: Duration,
+  waiting: Map<Code, Turn> = Map(),
+  pub readonly sending: Map<Code, Int> = Map(),  // with the failures in a row so far
+}
+  claim @sending.size <= max_sending
+
+pub type Ending = settled | failed | refused
+
+pub fn Schedule.new(gather: Duration) -> Schedule { Schedule { gather } }
+
+// The wait runs from a teacher's first change, so a stream of changes can't put off their pay.
+pub fn Schedule.note_change(edit self, teacher: Code, now: MonotonicTime) {
+  if not @waiting.has(teacher) { @waiting[teacher] = Turn { due: now + @gather } }
+}
+
+// Starts the turn of the teacher who has been due for longest, if there's room.
+pub fn Schedule.start_next(edit self, now: MonotonicTime) -> Code? {
+  // A teacher never has two requests under way.
+  claim if result is some(teacher) { not (old @sending).has(teacher) and @sending.has(teacher) }
+
+  if @sending.size >= max_sending { return none }
+  var next: (Code, Turn)? = none
+  for teacher, turn in @waiting {
+    if turn.due > now or (next is some((_, best)) and best.due <= turn.due) { continue }
+    if not @sending.has(teacher) { next = (teacher, turn) }
+  }
+
+  (teacher, turn) = try next
+  _ = @waiting.swap_remove(teacher)
+  @sending[teacher] = turn.failures
+  teacher
+}
+
+// Ends a turn, and leaves the teacher with none to come, unless a change has arrived meanwhile.
+pub fn Schedule.release(edit self, teacher: Code) { _ = @sending.swap_remove(teacher) }
+
+// Ends a turn, and sets the next. Even a settled teacher gets one, for the changes that gathered
+// behind the adjustment.
+pub fn Schedule.finish(edit self, teacher: Code, ending: Ending, now: MonotonicTime) {
+  failures = @sending.swap_remove(teacher) else panic("the teacher's turn had started")
+  match ending {
+    :settled => @note_change(teacher, now)
+    :refused => @waiting[teacher] = Turn { due: now + retry_after_refusal }
+    :failed => {
+      delay = backoff.delay_after(failures + 1, first_retry, longest_retry)
+      @waiting[teacher] = Turn { due: now + delay, failures: failures + 1 }
+    }
+  }
+}
+
+// Ends a turn, and drops any that's to come.
+pub fn Schedule.give_up(edit self, teacher: Code) {
+  @release(teacher)
+  _ = @waiting.swap_remove(teacher)
+}
+
+pub fn Schedule.is_empty(self) -> Bool { @waiting.is_empty() and @sending.is_empty() }
