@@ -164,6 +164,10 @@ pub fn Books.has_pending(self, teacher: Str) -> Bool {
   @accounts.get(teacher) is some(account) and not account.ledger.pending.is_empty()
 }
 
+pub fn Books.is_up_to_date(self, teacher: Str) -> Bool {
+  not @has_pending(teacher) and @owed(teacher).is_empty()
+}
+
 // Turns what's owed into the teacher's next adjustment, unless one is still pending.
 pub fn Books.issue(edit self, teacher: Code) {
   if @has_pending(teacher) { return }

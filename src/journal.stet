@@ -20,11 +20,12 @@ pub fn read(folder: Path) -> Books {
   found else fail error.other("the journal is empty")
 }
 
-// Saves all of the books' new events or none. After a failure the books are ahead of the disk, so
-// the worker has to stop.
-pub fn Journal.save(edit self, edit current: Books) {
+// Saves all of the books' new events or none, and returns them. After a failure the books are ahead
+// of the disk, so the worker has to stop.
+pub fn Journal.save(edit self, edit current: Books) -> List<Event> {
   events = current.take_unsaved()
   if not events.is_empty() { @log.append(bytes.encode(events)) }
+  events
 }
 
 fn replay(edit found: Books?, saved: [u8]) -> Bool {

@@ -1,10 +1,12 @@
 // subpay: turns schools' timesheets into pay adjustments for substitute teachers.
 import cli
+import client
 import error
 import io
 import sockets
 import system
 import tasks
+import ./payroll
 import ./worker
 
 // Turns schools' timesheets into pay adjustments for substitute teachers.
@@ -14,28 +16,43 @@ type Command =
   | run(folder: cli.File, Run)  // process what arrives in FOLDER/inbox
 
 data Run {
-  once: Bool,  // stop when there's nothing more to do
+  gather: Gather = 1m,  // how long a teacher's changes gather before they're sent
+  once: Bool,           // send what there is at once, and stop
 }
 
+type Gather = Duration where it >= 0s
+
 Options is cli.Cli { command as "COMMAND" }
-Run is cli.Cli
+Run is cli.Cli { gather as "--gather DURATION" }
 
 fn report(exit_code: u8, message: Str) -> u8 {
   io.report(exit_code, "subpay: {system.unquoted_line(message)}")
 }
 
-fn run_worker(folder: Path, run: Run) -> u8 {
-  (exit_code, received) = sockets.until_signal([:int, :term, :hup], 30s, () => {
-    worker.run(folder, worker.Options { stops_when_idle: run.once }) catch e {
-      if tasks.is_canceled() { return 1 }
-      return match e {
-        worker.BadDistrict(bad) => report(2, "can't use district.json: {bad.reason}")
-        io.Error(failure) => report(1, "{failure}")
-        error.Error(failure) => report(1, failure.operator_message())
-      }
-    }
+fn work(folder: Path, run: Run) -> u8 {
+  service = payroll.from_env() catch e { return io.report(2, "subpay: {e}") }
+  options = worker.Options {
+    gather: if run.once { 0s } else { run.gather },
+    stops_when_idle: run.once,
+  }
 
-    0
+  behind = worker.run(folder, service, options) catch e {
+    if tasks.is_canceled() { return 1 }  // The signal says why.
+    return match e {
+      worker.BadDistrict(bad) => report(2, "can't use district.json: {bad.reason}")
+      io.Error(failure) => report(1, "{failure}")
+      error.Error(failure) => report(1, failure.operator_message())
+    }
+  }
+
+  if behind == 0 { return 0 }
+  report(3, "payroll isn't up to date for {behind.with_noun("teacher", "teachers")}")
+}
+
+// A request that a signal interrupts stays pending, and the next run sends it again.
+fn work_until_signal(folder: Path, run: Run) -> u8 {
+  (exit_code, received) = sockets.until_signal([:int, :term, :hup], 30s, () => {
+    with Http = client.new_pool(quiet: true) { work(folder, run) }
   })
 
   if received is some(signal) { Signals.exit_with_signal(signal) }
@@ -45,6 +62,6 @@ fn run_worker(folder: Path, run: Run) -> u8 {
 fn main() -> u8 {
   options = cli.read<Options>("subpay") catch e { return cli.report(e) }
   match options.command {
-    :run(folder, run) => run_worker(folder.path(), run)
+    :run(folder, run) => work_until_signal(folder.path(), run)
   }
 }

@@ -1,14 +1,81 @@
 // These tests run the real main on a simulated machine. Each begins on 2027-03-01 at 09:00 UTC.
+import json
 import server/scenarios {
-  CommandResult, count_files_containing, main_host, read_file, run_command, start_command, wait,
-  write_file,
+  FakeResponse, PeerRequest, Peers, move_clock, peer_address, set_peer, CommandResult,
+  count_files_containing, main_host, read_file, run_command, start_command, wait, write_file,
 }
-import ./samples { district_json, sheet }
+import ./books { Adjustment }
+import ./samples { district_json, feb, sample_district, sheet }
 
-with scenarios
+// Payroll as README.md describes it. It has a clock of its own, by which it closes periods.
+shared type FakePayroll {
+  held: Map<Text, Adjustment> = Map(),
+  refused: Set<Text> = Set(),
+  unknown_teachers: List<Text> = [],
+  slow_teachers: List<Text> = [],
+  closed_period_attempts: Int = 0,
+}
+
+FakePayroll is Peers {
+  fn respond(edit self, request: PeerRequest) -> FakeResponse {
+    expect request.route == ["POST", "adjustments"]
+    expect request.header("authorization") == "Bearer placeholder-token"
+    sent = json.try_decode<Adjustment>(request.body) else panic("that's not an adjustment")
+    delay_ms = if @slow_teachers.has(sent.teacher) { 60_000 } else { 0 }
+
+    periods = sample_district().periods
+    is_late = sent.lines.any(
+      line => periods.any(each => each.name == line.period and each.cutoff <= request.at)
+    )
+    if is_late { @closed_period_attempts += 1 }
+
+    if @held.get(sent.id) is some(had) {
+      expect had.lines.map(line => (line.date, line.cents))
+        == sent.lines.map(line => (line.date, line.cents))
+      return FakeResponse { body: json.encode(had), delay_ms }
+    }
+
+    if @refused.has(sent.id) or @unknown_teachers.has(sent.teacher) {
+      @refused.add(sent.id)
+      body = json.object().put("id", sent.id).put("refused", "unknown teacher").finish()
+      return FakeResponse { status: 422, body }
+    }
+
+    if is_late { return FakeResponse { status: 409 } }
+    @held[sent.id] = sent
+
+    // No day is ever paid twice, or taken back twice, even for a moment.
+    lines = @held.values().filter(each => each.teacher == sent.teacher).flat_map(each => each.lines)
+    for line in sent.lines {
+      expect 0 <= lines.filter(each => each.date == line.date).sum(each => each.cents) <= 15000
+    }
+
+    FakeResponse { status: 201, body: json.encode(sent), delay_ms }
+  }
+}
+
+with scenarios, Peers = FakePayroll {}
 
 fn with_district(scene: fn()) {
-  scenarios.run(main, autostart: false, files: [("d/district.json", district_json)], scene)
+  settings: [Str] = ["PAYROLL_URL={peer_address("payroll")}", "PAYROLL_TOKEN=placeholder-token"]
+  scenarios.run(
+    main,
+    autostart: false,
+    settings: settings,
+    files: [("d/district.json", district_json)],
+    scene,
+  )
+}
+
+// A teacher's adjustments at payroll, each as its lines' days, cents and periods.
+fn posted(teacher: Str) -> List<Text> {
+  Peers.held.values().filter(each => each.teacher == teacher).map(each => {
+    each.lines.map(line => "{line.date.day}:{line.cents}:{line.period}").join(" ")
+  })
+}
+
+fn worked(teacher: Str, days: [Int]) -> List<Text> {
+  days.map(day => "ELM,{teacher},{feb(day)},1,4B,4B")
 }
 
 fn send(name: Str, rows: [Text]) { write_file("d/inbox/{name}", sheet(rows)) }
@@ -87,5 +154,130 @@ test "only one worker can use a folder" {
       exit_code: 1,
       stderr: "subpay: another process is using the journal: busy\n",
     }
+  })
+}
+
+test "late, repeated and corrected records become differences" {
+  with_district(() => {
+    for rows in [
+      worked("ANN", [10, 16]),
+      worked("ANN", [10, 11]),
+      ["ELM,ANN,2027-02-16,2,,"],
+      worked("ANN", [10, 11, 16]),
+    ] {
+      send("elm.csv", rows)
+      expect run_once().exit_code == 0
+    }
+
+    expect posted("ANN") == [
+      "10:10001:feb 16:10001:feb",
+      "10:4999:feb 11:15000:feb 16:4999:feb",
+      "10:-4999:feb 11:-4999:feb 16:-15000:feb",
+    ]
+  })
+}
+
+test "a teacher's changes gather into one adjustment" {
+  with_district(() => {
+    _ = start_command("run d --gather 30s")
+    for day in 1..=3 {
+      send("elm.csv", worked("ANN", [day]))
+      wait(8s)
+    }
+
+    expect posted("ANN").is_empty()
+    wait(15s)
+    expect posted("ANN") == ["1:15000:feb 2:15000:feb 3:15000:feb"]
+  })
+}
+
+test "a snow day that's added to the calendar joins a run" {
+  with_district(() => {
+    send("elm.csv", worked("ANN", [1, 2, 4]))
+    _ = start_command("run d --gather 0s")
+    wait(5s)
+    write_file(
+      "d/district.json",
+      district_json.replace(`"2027-02-12"`, `"2027-02-03", "2027-02-12"`),
+    )
+    wait(5s)
+    expect posted("ANN")
+      == ["1:10001:feb 2:10001:feb 4:10001:feb", "1:4999:feb 2:4999:feb 4:4999:feb"]
+  })
+}
+
+test "calls that stall hold up neither the inbox nor other teachers" {
+  with_district(() => {
+    Peers.slow_teachers = ["ANN", "BO", "CY"]
+    send("a.csv", ["ANN", "BO", "CY"].flat_map(teacher => worked(teacher, [1])))
+    _ = start_command("run d --gather 0s")
+    wait(3s)
+    send("b.csv", worked("DEE", [1]) + worked("ANN", [2]))
+    send("c.csv", worked("ANN", [3]))
+    wait(4s)
+    expect posted("DEE") == ["1:10001:feb"] and files_in("done").size == 3
+
+    wait(30s)
+    Peers.slow_teachers = []
+    wait(30s)
+    expect posted("ANN") == ["1:10001:feb", "1:4999:feb 2:15000:feb 3:15000:feb"]
+    expect posted("BO") == ["1:10001:feb"]
+  })
+}
+
+test "across a cutoff, what got through stays in its period and the rest moves on" {
+  with_district(() => {
+    Peers.slow_teachers = ["ANN"]
+    send("a.csv", worked("ANN", [1, 2]))
+    expect run_once().exit_code == 3
+
+    set_peer("payroll", :down)
+    send("b.csv", worked("BO", [1]))
+    _ = start_command("run d --gather 0s")
+    wait(10s)
+    move_clock(1h)
+    Peers.slow_teachers = []
+    set_peer("payroll", :ok)
+    send("c.csv", worked("ANN", [3]))
+    wait(30s)
+    expect posted("ANN") == ["1:10001:feb 2:10001:feb", "1:4999:mar 2:4999:mar 3:15000:mar"]
+    expect posted("BO") == ["1:10001:mar"] and Peers.closed_period_attempts == 0
+  })
+}
+
+test "a clock that goes back doesn't reopen a period" {
+  with_district(() => {
+    move_clock(2h)
+    expect run_once().stderr.contains("period feb is closed")
+    move_clock(-2h)
+    send("a.csv", worked("ANN", [1]))
+    expect run_once().exit_code == 0 and posted("ANN") == ["1:10001:mar"]
+  })
+}
+
+test "with no open period, pay waits until the district adds one" {
+  with_district(() => {
+    write_file("d/district.json", district_json.replace("2127-01-01", "2027-04-02"))
+    move_clock(24h * 60)
+    send("a.csv", worked("ANN", [1]))
+    run = run_once()
+    expect run.exit_code == 3 and run.stderr.contains(`"ANN" has to wait`)
+
+    write_file("d/district.json", district_json.replace("late", "summer"))
+    expect run_once().exit_code == 0 and posted("ANN") == ["1:10001:summer"]
+  })
+}
+
+test "what payroll refuses stays owed, until it's accepted or withdrawn" {
+  with_district(() => {
+    Peers.unknown_teachers = ["ANN", "TYPO"]
+    send("a.csv", worked("ANN", [1]) + worked("TYPO", [1]) + worked("BO", [1]))
+    run = run_once()
+    expect run.exit_code == 3 and run.stderr.contains("isn't up to date for 2 teachers")
+
+    Peers.unknown_teachers = ["TYPO"]
+    send("a.csv", ["ELM,TYPO,2027-02-01,2,,"])
+    expect run_once().exit_code == 0
+    expect Peers.held.keys() == ["2026-27.BO.1", "2026-27.ANN.2"]
   })
 }

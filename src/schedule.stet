@@ -43,9 +43,6 @@ pub fn Schedule.start_next(edit self, now: MonotonicTime) -> Code? {
   teacher
 }
 
-// Ends a turn, and leaves the teacher with none to come, unless a change has arrived meanwhile.
-pub fn Schedule.release(edit self, teacher: Code) { _ = @sending.swap_remove(teacher) }
-
 // Ends a turn, and sets the next. Even a settled teacher gets one, for the changes that gathered
 // behind the adjustment.
 pub fn Schedule.finish(edit self, teacher: Code, ending: Ending, now: MonotonicTime) {
@@ -61,8 +58,8 @@ pub fn Schedule.finish(edit self, teacher: Code, ending: Ending, now: MonotonicT
 }
 
 // Ends a turn, and drops any that's to come.
-pub fn Schedule.give_up(edit self, teacher: Code) {
-  @release(teacher)
+pub fn Schedule.dismiss(edit self, teacher: Code) {
+  _ = @sending.swap_remove(teacher)
   _ = @waiting.swap_remove(teacher)
 }
 

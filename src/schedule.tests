@@ -8,7 +8,7 @@ test "changes gather from the first one" {
   schedule.note_change("ANN", start + 31s)
   expect schedule.start_next(start + 1h) is none
 
-  schedule.release("ANN")
+  schedule.finish("ANN", :settled, start + 32s)
   expect schedule.start_next(start + 1h) == "ANN"
 }
 

@@ -1,50 +1,105 @@
-// The worker's loop, which owns the books.
+// The worker. One task owns the books: it takes in files, closes periods and issues adjustments.
+// Other tasks make the calls to payroll, so a call that stalls holds up only its own teacher.
 import io
 import json
+import queue
 import system
 import tasks
-import ./books { Books, Refused }
-import ./district { District }
+import ./books { Adjustment, Books, Refused }
+import ./district { Code, District, Dollars }
 import ./journal { Journal }
+import ./payroll { Outcome, Payroll }
+import ./schedule { Ending, Schedule, max_sending }
 import ./timesheet { Problem }
 import ./trays { Tray }
 
 const scan_interval = 1s
 
-pub data Options { stops_when_idle: Bool }
+pub data Options {
+  gather: Duration,       // how long a teacher's changes gather before they're sent
+  stops_when_idle: Bool,  // and then it doesn't retry
+}
 
 pub data BadDistrict { reason: Text }
 
+data Answer { adjustment: Adjustment, outcome: Outcome }
+
+// The schedule never has more requests under way than either queue holds.
+shared port Requests = queue.Queue<Adjustment> { handle }
+shared port Answers = queue.Queue<Answer> { handle }
+
+fn requests(take request: queue.Request<Adjustment>) -> queue.Response<Adjustment> {
+  Requests.handle(request)
+}
+
+fn answers(take request: queue.Request<Answer>) -> queue.Response<Answer> {
+  Answers.handle(request)
+}
+
 type Worker {
   folder: Path,
+  options: Options,
   journal: Journal,
   books: Books,
+  schedule: Schedule,
   inbox: Tray,
   district_problem: Text? = none,  // the last one that was logged
 }
 
-// Works until it's canceled, or with `stops_when_idle` until there's nothing more to do.
-pub fn run(folder: Path, options: Options) {
-  var worker = Worker.start(folder)
-  loop {
-    worker.scan()
-    if options.stops_when_idle and worker.inbox.is_empty() { return }
-    if tasks.sleep(scan_interval) is not :woke { return }
+// Works until it's canceled, or with `stops_when_idle` until there's nothing more to do. Returns
+// the number of teachers whose pay isn't up to date.
+pub fn run(folder: Path, service: Payroll, options: Options) -> Int {
+  var worker = Worker.start(folder, options)
+  with Requests = queue.Queue<Adjustment>.new(max_sending),
+      Answers = queue.Queue<Answer>.new(max_sending) {
+    tasks.cancel_when(
+      () => worker.work(),
+      () => tasks.each_index(max_sending, _ => send_requests(service)),
+    )
+  }
+
+  worker.books.accounts.count((teacher, _) => not worker.books.is_up_to_date(teacher))
+}
+
+fn send_requests(service: Payroll) {
+  while queue.pop(requests) is :ok(adjustment) {
+    outcome = service.post(adjustment)
+    if not queue.put(answers, Answer { adjustment, outcome }) { return }
   }
 }
 
-fn Worker.start(folder: Path) -> Worker {
+fn Worker.start(folder: Path, options: Options) -> Worker {
   terms = read_district(folder)
   (log, saved) = journal.open(folder)
   var worker = Worker {
     folder,
+    options,
     journal: log,
     books: saved else Books.new(terms),
+    schedule: Schedule.new(options.gather),
     inbox: Tray.open(folder, "inbox"),
   }
 
   worker.configure(terms)
+  worker.note_everyone()  // The last run may have left anyone's changes unsent.
   worker
+}
+
+fn Worker.work(edit self) {
+  var next_scan = Clock.monotonic()
+  while not tasks.is_canceled() {
+    if Clock.monotonic() >= next_scan {
+      @scan()
+      next_scan = Clock.monotonic() + scan_interval
+    }
+
+    @dispatch()
+    if @options.stops_when_idle and @inbox.is_empty() and @schedule.is_empty() { return }
+
+    _ = tasks.limit_waits(next_scan - Clock.monotonic(), () => queue.wait_for_item(answers))
+    for answer in queue.drain(answers) { @take_answer(answer) }
+    @save()
+  }
 }
 
 fn read_district(folder: Path) -> District {
@@ -59,7 +114,23 @@ fn Worker.configure(edit self, terms: District) {
   @books.configure(terms) catch Refused(refusal) { fail BadDistrict { reason: refusal.reason } }
 }
 
-fn Worker.save(edit self) { @journal.save(edit @books) }
+// Saves the books' new events, and gives a turn to each teacher whose pay they may have changed.
+fn Worker.save(edit self) {
+  for event in @journal.save(edit @books) {
+    match event {
+      :configured(_) => @note_everyone()
+      :recorded(record) => @schedule.note_change(record.teacher, Clock.monotonic())
+      :decided(decision) => @schedule.note_change(decision.teacher, Clock.monotonic())
+      :closed(period) => Log.line("period {period} is closed")
+      :issued(_, _) | :confirmed(_, _) | :abandoned(_) => {}
+    }
+  }
+}
+
+fn Worker.note_everyone(edit self) {
+  now = Clock.monotonic()
+  for teacher, _ in @books.accounts { @schedule.note_change(teacher, now) }
+}
 
 fn Worker.scan(edit self) {
   @reload_district()
@@ -104,4 +175,50 @@ fn Worker.take_timesheet(edit self, contents: [u8]) -> List<Text> {
   }
 
   sheet.problems.sorted_by(problem => problem.line else 0).map(problem => problem.describe())
+}
+
+// Hands an adjustment to each idle sender, for as long as teachers are due.
+fn Worker.dispatch(edit self) {
+  var teachers = List<Code>()
+  while @schedule.start_next(Clock.monotonic()) is some(teacher) {
+    @books.issue(teacher)
+    if @books.has_pending(teacher) { teachers.push(teacher) } else { @schedule.dismiss(teacher) }
+  }
+
+  // An adjustment is saved before it's sent, or a restart could give its id to other amounts.
+  @books.close_periods(Clock.now())
+  @save()
+  for teacher in teachers {
+    if @books.address(teacher) is some(adjustment) {
+      if not queue.try_put(requests, adjustment) { panic("there's room for each turn") }
+    } else {
+      Log.line("{teacher} has to wait until district.json has an open period")
+      @end_turn(teacher, :failed)
+    }
+  }
+}
+
+fn Worker.take_answer(edit self, answer: Answer) {
+  Adjustment { id, teacher, lines } = answer.adjustment
+  match answer.outcome {
+    :posted(periods) => {
+      @books.confirm(teacher, periods)
+      Log.line("posted {id}: {Dollars.units(lines.sum(line => line.cents))}")
+      @end_turn(teacher, :settled)
+    }
+    :refused(reason) => {
+      @books.abandon(teacher)
+      Log.line("payroll refused {id}: {reason}")
+      @end_turn(teacher, :refused)
+    }
+    :unknown(reason) => {
+      Log.line("{id} isn't confirmed: {system.unquoted_line(reason)}")
+      @end_turn(teacher, :failed)
+    }
+  }
+}
+
+fn Worker.end_turn(edit self, teacher: Code, ending: Ending) {
+  if @options.stops_when_idle and ending is not :settled { return @schedule.dismiss(teacher) }
+  @schedule.finish(teacher, ending, Clock.monotonic())
 }
