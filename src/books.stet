@@ -132,6 +132,10 @@ pub fn Books.decide(edit self, decision: Decision) {
   @change(:decided(decision))
 }
 
+pub fn Books.closes_a_period_by(self, moment: Moment) -> Bool {
+  @district.periods.any(period => period.cutoff <= moment and not @closed.has(period.name))
+}
+
 pub fn Books.close_periods(edit self, now: Moment) {
   claim every period in @district.periods {
     if period.cutoff <= now { @closed.has(period.name) }

@@ -281,3 +281,18 @@ test "what payroll refuses stays owed, until it's accepted or withdrawn" {
     expect Peers.held.keys() == ["2026-27.BO.1", "2026-27.ANN.2"]
   })
 }
+
+test "neither gathering nor a long backoff makes a change miss its cutoff" {
+  with_district(() => {
+    Peers.unknown_teachers = ["BO"]
+    send("a.csv", worked("BO", [1]))
+    _ = start_command("run d --gather 20s")
+    wait(30s)
+    Peers.unknown_teachers = []
+    move_clock(59m)
+    wait(20s)
+    send("b.csv", worked("ANN", [1]))
+    wait(1m)
+    expect posted("ANN") == ["1:10001:feb"] and posted("BO") == ["1:10001:feb"]
+  })
+}

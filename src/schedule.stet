@@ -5,6 +5,7 @@ import ./district { Code }
 pub const max_sending = 8
 const first_retry = 2s
 const longest_retry = 5m
+const hurried_retry = 15s
 const retry_after_refusal = 1h  // Someone has to mend the cause, such as an unknown teacher.
 
 data Turn { due: MonotonicTime, failures: Int = 0 }
@@ -23,6 +24,14 @@ pub fn Schedule.new(gather: Duration) -> Schedule { Schedule { gather } }
 // The wait runs from a teacher's first change, so a stream of changes can't put off their pay.
 pub fn Schedule.note_change(edit self, teacher: Code, now: MonotonicTime) {
   if not @waiting.has(teacher) { @waiting[teacher] = Turn { due: now + @gather } }
+}
+
+// Ends all gathering, and brings retries forward.
+pub fn Schedule.hurry(edit self, now: MonotonicTime) {
+  for _, edit turn in @waiting {
+    latest = if turn.failures == 0 { now } else { now + hurried_retry }
+    if turn.due > latest { turn.due = latest }
+  }
 }
 
 // Starts the turn of the teacher who has been due for longest, if there's room.
@@ -49,7 +58,7 @@ pub fn Schedule.finish(edit self, teacher: Code, ending: Ending, now: MonotonicT
   failures = @sending.swap_remove(teacher) else panic("the teacher's turn had started")
   match ending {
     :settled => @note_change(teacher, now)
-    :refused => @waiting[teacher] = Turn { due: now + retry_after_refusal }
+    :refused => @waiting[teacher] = Turn { due: now + retry_after_refusal, failures: failures + 1 }
     :failed => {
       delay = backoff.delay_after(failures + 1, first_retry, longest_retry)
       @waiting[teacher] = Turn { due: now + delay, failures: failures + 1 }

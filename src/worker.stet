@@ -14,6 +14,7 @@ import ./timesheet { Problem }
 import ./trays { Tray }
 
 const scan_interval = 1s
+const last_call = 5m  // This close to a cutoff, waiting could cost a teacher a whole period.
 
 pub data Options {
   gather: Duration,       // how long a teacher's changes gather before they're sent
@@ -179,6 +180,8 @@ fn Worker.take_timesheet(edit self, contents: [u8]) -> List<Text> {
 
 // Hands an adjustment to each idle sender, for as long as teachers are due.
 fn Worker.dispatch(edit self) {
+  if @books.closes_a_period_by(Clock.now() + last_call) { @schedule.hurry(Clock.monotonic()) }
+
   var teachers = List<Code>()
   while @schedule.start_next(Clock.monotonic()) is some(teacher) {
     @books.issue(teacher)
