@@ -6,14 +6,19 @@ import io
 import sockets
 import system
 import tasks
+import ./books { Refused }
+import ./journal
 import ./payroll
+import ./reports
 import ./worker
 
 // Turns schools' timesheets into pay adjustments for substitute teachers.
 data Options { command: Command }
 
 type Command =
-  | run(folder: cli.File, Run)  // process what arrives in FOLDER/inbox
+  | run(folder: cli.File, Run)  // process FOLDER/inbox, and send adjustments to PAYROLL_URL
+  | status(folder: cli.File)  // list conflicts, and all else that's waiting
+  | statement(folder: cli.File, teacher: Text)  // list a teacher's posted lines
 
 data Run {
   gather: Gather = 1m,  // how long a teacher's changes gather before they're sent
@@ -59,9 +64,27 @@ fn work_until_signal(folder: Path, run: Run) -> u8 {
   exit_code
 }
 
+fn print_statement(folder: Path, teacher: Str) {
+  text = reports.statement(journal.read(folder), teacher.upper_ascii())
+    else fail Refused { reason: "that teacher has no records" }
+  io.write_stdout(text)
+}
+
 fn main() -> u8 {
   options = cli.read<Options>("subpay") catch e { return cli.report(e) }
-  match options.command {
-    :run(folder, run) => work_until_signal(folder.path(), run)
+  {
+    match options.command {
+      :run(folder, run) => return work_until_signal(folder.path(), run)
+      :status(folder) => io.write_stdout(reports.status(journal.read(folder.path())))
+      :statement(folder, teacher) => print_statement(folder.path(), teacher)
+    }
+  } catch e {
+    return match e {
+      Refused(refusal) => report(1, refusal.reason)
+      io.Error(failure) => report(1, "{failure}")
+      error.Error(failure) => report(1, failure.operator_message())
+    }
   }
+
+  0
 }

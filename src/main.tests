@@ -296,3 +296,57 @@ test "neither gathering nor a long backoff makes a change miss its cutoff" {
     expect posted("ANN") == ["1:10001:feb"] and posted("BO") == ["1:10001:feb"]
   })
 }
+
+test "status lists what's waiting, even while the worker runs" {
+  with_district(() => {
+    expect run_command("status d").exit_code == 1
+
+    send("a.csv", worked("ANN", [1, 15]) + ["OAK,ANN,2027-02-01,1,,Art"])
+    _ = start_command("run d")
+    wait(5s)
+    expect run_command("status d") == CommandResult {
+      stdout: """
+        Conflicts for the clerk:
+          ANN 2027-02-01 afternoon: ELM (4B), OAK (ART)
+        Unpaid, since there was no school:
+          ANN 2027-02-15
+        Not yet confirmed by payroll:
+          ANN 50.01
+        Closed periods:
+          jan
+
+        """,
+    }
+  })
+}
+
+test "a statement has the periods that payroll used" {
+  with_district(() => {
+    Peers.slow_teachers = ["ANN"]
+    send("a.csv", worked("ANN", [1]))
+    expect run_once().exit_code == 3
+
+    Peers.slow_teachers = []
+    move_clock(2h)
+    send("a.csv", ["ELM,ANN,2027-02-01,2,4B,"])
+    expect run_once().exit_code == 0
+
+    set_peer("payroll", :status(503))
+    send("a.csv", worked("ANN", [2]))
+    expect run_once().exit_code == 3
+    expect run_command("statement d ann") == CommandResult {
+      stdout: """
+        Posted lines:
+          2027-02-01     100.01  feb  2026-27.ANN.1
+          2027-02-01     -50.00  mar  2026-27.ANN.2
+        Posted: 50.01
+        Not yet confirmed: 100.01
+        Earned: 150.02
+
+        """,
+    }
+
+    expect run_command("statement d bo")
+      == CommandResult { exit_code: 1, stderr: "subpay: that teacher has no records\n" }
+  })
+}
