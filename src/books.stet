@@ -126,7 +126,7 @@ pub fn Books.decide(edit self, decision: Decision) {
   day.decide(decision)
   if day.waits_for_clerk(decision.half) {
     schools = day.claims(decision.half).map(class => class.school).join(", ")
-    fail Refused { reason: "that half day is now claimed by {schools}" }
+    fail Refused { reason: "that half day is claimed by {schools}" }
   }
 
   @change(:decided(decision))

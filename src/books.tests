@@ -30,7 +30,7 @@ test "a decision has to settle the claims as they stand" {
   }
 
   expect books.decide(decision(1, :morning, "ELM", ["ELM", "OAK"])) fails Refused {
-    reason: "that half day is now claimed by ELM, OAK, YEW",
+    reason: "that half day is claimed by ELM, OAK, YEW",
   }
 
   books.decide(decision(1, :morning, "OAK", ["ELM", "OAK", "YEW"]))

@@ -1,4 +1,5 @@
 // What the schools say about one teacher's day, and whose claim to each half of it stands.
+import json { Json }
 import time { Date }
 import ./district { Code }
 
@@ -21,6 +22,7 @@ pub data Class { school: Name, name: Name }
 
 // The clerk has given this half day to `school`, knowing of the claims by `claimants`.
 pub data Decision { teacher: Code, date: Date, half: Half, school: Name, claimants: List<Name> }
+pub Decision is Json { is_saved = true }
 
 // How a record compares with the one that its school sent before.
 pub type Arrival = newer | repeated | outdated | contradictory

@@ -6,7 +6,11 @@ import io
 import sockets
 import system
 import tasks
+import time { Date }
 import ./books { Refused }
+import ./clerk
+import ./days { Half }
+import ./district { Code }
 import ./journal
 import ./payroll
 import ./reports
@@ -19,6 +23,8 @@ type Command =
   | run(folder: cli.File, Run)  // process FOLDER/inbox, and send adjustments to PAYROLL_URL
   | status(folder: cli.File)  // list conflicts, and all else that's waiting
   | statement(folder: cli.File, teacher: Text)  // list a teacher's posted lines
+  // give a half day (morning or afternoon) to one of the schools that claim it
+  | resolve(folder: cli.File, teacher: Text, date: Date, half: Half, school: Text)
 
 data Run {
   gather: Gather = 1m,  // how long a teacher's changes gather before they're sent
@@ -70,12 +76,21 @@ fn print_statement(folder: Path, teacher: Str) {
   io.write_stdout(text)
 }
 
+fn resolve(folder: Path, teacher: Str, date: Date, half: Half, school: Str) {
+  code = Code.of(teacher.upper_ascii()) else fail Refused { reason: "that teacher has no records" }
+  decision = clerk.resolve(folder, code, date, half, school)
+  others = decision.claimants.filter(each => each != decision.school).join(", ")
+  io.write_stdout("The worker will give that {half} to {decision.school}, and not to {others}.\n")
+}
+
 fn main() -> u8 {
   options = cli.read<Options>("subpay") catch e { return cli.report(e) }
   {
     match options.command {
       :run(folder, run) => return work_until_signal(folder.path(), run)
       :status(folder) => io.write_stdout(reports.status(journal.read(folder.path())))
+      :resolve(folder, teacher, date, half, school) =>
+        resolve(folder.path(), teacher, date, half, school)
       :statement(folder, teacher) => print_statement(folder.path(), teacher)
     }
   } catch e {

@@ -350,3 +350,43 @@ test "a statement has the periods that payroll used" {
       == CommandResult { exit_code: 1, stderr: "subpay: that teacher has no records\n" }
   })
 }
+
+test "a conflict waits for the clerk, who can also change a decision" {
+  with_district(() => {
+    _ = start_command("run d --gather 0s")
+    send("elm.csv", worked("ANN", [1, 2]) + ["ELM,ANN,2027-02-03,1,4B,"])
+    wait(5s)
+    send("oak.csv", ["OAK,ANN,2027-02-03,1,ART,"])
+    wait(5s)
+    expect run_command("resolve d ann 2027-02-03 morning oak")
+      == CommandResult { stdout: "The worker will give that morning to OAK, and not to ELM.\n" }
+    wait(5s)
+    expect run_command("status d").stdout.starts_with("Conflicts for the clerk: none")
+    expect run_command("resolve d ann 2027-02-03 morning elm").exit_code == 0
+    wait(5s)
+    expect posted("ANN") == [
+      "1:15000:feb 2:15000:feb 3:7500:feb",
+      "1:-4999:feb 2:-4999:feb 3:-7500:feb",
+      "3:5001:feb",
+      "1:4999:feb 2:4999:feb 3:2499:feb",
+    ]
+  })
+}
+
+test "a decision is refused if it doesn't fit the claims, now or when the worker gets to it" {
+  with_district(() => {
+    send("a.csv", worked("ANN", [1]) + ["OAK,ANN,2027-02-01,1,ART,"])
+    expect run_once().exit_code == 0
+    expect run_command("resolve d ANN 2027-02-01 afternoon ELM")
+      == CommandResult { exit_code: 1, stderr: "subpay: that half day has no conflict\n" }
+    expect run_command("resolve d ANN 2027-02-01 morning YEW")
+      == CommandResult { exit_code: 1, stderr: "subpay: that half day is claimed by ELM, OAK\n" }
+    expect run_command("resolve d ANN 2027-02-01 evening ELM").exit_code == 2
+
+    expect run_command("resolve d ANN 2027-02-01 morning ELM").exit_code == 0
+    send("b.csv", ["YEW,ANN,2027-02-01,1,GYM,"])
+    expect run_once().exit_code == 0
+    expect rejections() == ["that half day is claimed by ELM, OAK, YEW\n"]
+    expect posted("ANN") == ["1:5000:feb"]
+  })
+}

@@ -6,6 +6,7 @@ import queue
 import system
 import tasks
 import ./books { Adjustment, Books, Refused }
+import ./clerk
 import ./district { Code, District, Dollars }
 import ./journal { Journal }
 import ./payroll { Outcome, Payroll }
@@ -15,6 +16,7 @@ import ./trays { Tray }
 
 const scan_interval = 1s
 const last_call = 5m  // This close to a cutoff, waiting could cost a teacher a whole period.
+const unreadable: Text = "nothing was processed: the worker may not read the file"
 
 pub data Options {
   gather: Duration,       // how long a teacher's changes gather before they're sent
@@ -44,6 +46,7 @@ type Worker {
   books: Books,
   schedule: Schedule,
   inbox: Tray,
+  decisions: Tray,
   district_problem: Text? = none,  // the last one that was logged
 }
 
@@ -79,6 +82,7 @@ fn Worker.start(folder: Path, options: Options) -> Worker {
     books: saved else Books.new(terms),
     schedule: Schedule.new(options.gather),
     inbox: Tray.open(folder, "inbox"),
+    decisions: Tray.open(folder, "decisions"),
   }
 
   worker.configure(terms)
@@ -95,12 +99,16 @@ fn Worker.work(edit self) {
     }
 
     @dispatch()
-    if @options.stops_when_idle and @inbox.is_empty() and @schedule.is_empty() { return }
+    if @options.stops_when_idle and @is_idle() { return }
 
     _ = tasks.limit_waits(next_scan - Clock.monotonic(), () => queue.wait_for_item(answers))
     for answer in queue.drain(answers) { @take_answer(answer) }
     @save()
   }
+}
+
+fn Worker.is_idle(self) -> Bool {
+  @inbox.is_empty() and @decisions.is_empty() and @schedule.is_empty()
 }
 
 fn read_district(folder: Path) -> District {
@@ -149,9 +157,18 @@ fn Worker.scan(edit self) {
     @save()
     @inbox.finish(name, problems)
   }
-}
 
-const unreadable: Text = "nothing was processed: the worker may not read the file"
+  for name in @decisions.collect() {
+    problems = if @decisions.read(name) is some(contents) {
+      clerk.take_decision(edit @books, contents)
+    } else {
+      [unreadable]
+    }
+
+    @save()
+    @decisions.finish(name, problems)
+  }
+}
 
 // A mistake in the file mustn't stop the pay, so the last good version stays in force.
 fn Worker.reload_district(edit self) {
