@@ -1,5 +1,6 @@
 // These tests run the real main on a simulated machine. Each begins on 2027-03-01 at 09:00 UTC.
 import json
+import tasks
 import server/scenarios {
   FakeResponse, PeerRequest, Peers, move_clock, peer_address, set_peer, CommandResult,
   count_files_containing, main_host, read_file, run_command, start_command, wait, write_file,
@@ -101,7 +102,7 @@ test "a timesheet is archived, remembered, and has its bad rows reported" {
     expect run_once().exit_code == 0
 
     send("elm.csv", ["ELM,ANN,2027-02-01,1,5A,5A", "ELM,ANN,soon,1,4B,4B"])
-    expect run_once().stderr.contains("2 problems")
+    expect run_once().stderr.contains("elm.csv: 2, listed in rejected/")
     expect files_in("inbox").is_empty() and files_in("done").size == 2
     expect rejections() == [
       """
@@ -388,5 +389,82 @@ test "a decision is refused if it doesn't fit the claims, now or when the worker
     expect run_once().exit_code == 0
     expect rejections() == ["that half day is claimed by ELM, OAK, YEW\n"]
     expect posted("ANN") == ["1:5000:feb"]
+  })
+}
+
+// ## Failures
+
+// What payroll holds for each of the first days of February.
+fn paid(teacher: Str) -> List<Int> {
+  lines = Peers.held.values().filter(each => each.teacher == teacher).flat_map(each => each.lines)
+  List.filled_by(3, at => lines.filter(line => line.date == feb(at + 1)).sum(line => line.cents))
+}
+
+test "whatever fails, no timesheet is lost and each cent is posted once" {
+  with_district(() => {
+    send("a.csv", worked("ANN", [1, 2]))
+    expect run_once().exit_code == 0
+
+    send("a.csv", worked("ANN", [3]) + worked("BO", [1]) + ["ELM,CY,soon,1,4B,4B"])
+    _ = simulate(() => run_once())
+
+    // This undoes Bo's day, whether or not payroll has it yet.
+    send("b.csv", ["ELM,BO,2027-02-01,2,,"])
+    expect run_once().exit_code == 0
+    expect paid("ANN") == [15000, 15000, 15000] and paid("BO") == [0, 0, 0]
+    expect rejections().has("line 4: date must be a date such as 2027-02-01\n")
+
+    // A power cut during a move can leave a file in both folders, and then it's archived twice.
+    expect Set.of(files_in("done").map(file => file.1)).size == 3
+    expect files_in("inbox").is_empty() and files_in("working").is_empty()
+  })
+}
+
+test "whatever fails, a decision that the clerk was promised is carried out" {
+  with_district(() => {
+    send("a.csv", worked("ANN", [1, 2, 3]) + ["OAK,ANN,2027-02-02,1,ART,ART"])
+    expect run_once().exit_code == 0
+
+    resolved = simulate(() => {
+      result = run_command("resolve d ANN 2027-02-02 morning ELM")
+      _ = run_once()
+      result
+    })
+
+    expect run_once().exit_code == 0
+    expect paid("ANN") == [15000, 7500, 15000]
+      or (resolved.exit_code != 0 and paid("ANN") == [10001, 0, 10001])
+  })
+}
+
+test "schools, clerks and a flaky payroll can all act at once, across a cutoff" {
+  with_district(() => {
+    send("a.csv", worked("ANN", [1, 2]) + ["OAK,ANN,2027-02-02,1,ART,ART"])
+    expect run_once().exit_code == 0
+
+    move_clock(3590s)
+    set_peer("payroll", :flaky(50))
+    process = start_command("run d --gather 1s")
+    _ = simulate(
+      only: [],
+      () => tasks.all(
+        () => for day in 1..=3 {
+          send("elm{day}.csv", ["ANN", "BO", "CY"].flat_map(teacher => worked(teacher, [day])))
+          wait(4s)
+        },
+        () => {
+          expect run_command("resolve d ANN 2027-02-02 morning ELM").exit_code == 0
+        },
+        () => {
+          expect run_command("resolve d ANN 2027-02-02 afternoon OAK").exit_code == 0
+        },
+      ),
+    )
+
+    process.signal(:kill)
+    set_peer("payroll", :ok)
+    expect run_once().exit_code == 0
+    expect paid("ANN") == [15000, 12500, 15000]
+    expect paid("BO") == [15000, 15000, 15000] and paid("CY") == paid("BO")
   })
 }

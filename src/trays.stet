@@ -60,7 +60,7 @@ pub fn Tray.read(self, name: Str) -> List<u8>? {
 pub fn Tray.finish(self, name: Str, problems: [Text]) {
   if not problems.is_empty() {
     io.save("{@top}/rejected/{name}.txt", "{problems.join("\n")}\n")
-    Log.line("{problems.size.with_noun("problem", "problems")} in {name}: see rejected/")
+    Log.line("problems in {name}: {problems.size}, listed in rejected/")
   }
 
   io.rename("{@working()}/{name}", "{@top}/done/{name}")
