@@ -2,6 +2,8 @@
 
 It keeps adjustments in memory, closes no periods, and stops by itself after ten minutes.
 """
+import collections
+import contextlib
 import json
 import sys
 import threading
@@ -15,7 +17,7 @@ class Payroll(ThreadingHTTPServer):
     def __init__(self, port):
         super().__init__(("127.0.0.1", port), Handler)
         self.held = {}
-        self.stalls = {}  # the seconds by which to delay the next answer about an id
+        self.stalls = collections.deque()  # the seconds by which to delay the next answers
         threading.Thread(target=self.serve_forever, daemon=True).start()
 
 
@@ -24,7 +26,8 @@ class Handler(BaseHTTPRequestHandler):
         try:
             sent = json.loads(self.rfile.read(int(self.headers["content-length"])))
             body = json.dumps(self.server.held.setdefault(sent["id"], sent)).encode()
-            time.sleep(self.server.stalls.pop(sent["id"], 0))
+            with contextlib.suppress(IndexError):
+                time.sleep(self.server.stalls.popleft())
             self.send_response(200)
             self.send_header("content-length", str(len(body)))
             self.end_headers()

@@ -1,5 +1,5 @@
 // The worker. One task owns the books: it takes in files, closes periods and issues adjustments.
-// Other tasks make the calls to payroll, so a call that stalls holds up only its own teacher.
+// Other tasks make the calls to payroll, so that work goes on while a call stalls.
 import io
 import json
 import queue

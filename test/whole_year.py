@@ -41,7 +41,7 @@ inbox = pathlib.Path("year/inbox")
 inbox.mkdir(parents=True)
 (inbox.parent / "district.json").write_text(json.dumps(district))
 payroll = Payroll(int(os.environ["PORT"]))
-payroll.stalls["2026-27.T0.1"] = 12
+payroll.stalls.append(12)
 environment = dict(os.environ, PAYROLL_URL=os.environ["URL"], PAYROLL_TOKEN="test")
 command = [os.environ["PROGRAM"], "run", "year"]
 
