@@ -26,3 +26,25 @@ SPEC.md leaves these open. Each has the answer that the program follows today.
 5. A record that we send late, twice or after its own correction gives the same pay as if we had
    sent it once and in order.
 6. No timesheet is lost. Each row is either processed or reported with a reason.
+
+## Other rules
+- A class is a name at one school. School and class names ignore case and spacing, and need a letter
+  or a digit. Teacher ids go to payroll in capitals.
+- Two teachers who cover the same class at the same time are both paid.
+- A half day earns half of its daily rate, and the morning gets an odd cent.
+- A row that repeats a school's current revision with other classes is rejected, and the first stands.
+- A row dated outside the school year is rejected. One dated later in the year is processed at once.
+- A bad cell rejects only its row. Broken CSV or a missing column rejects the whole file.
+- A file is taken once it has stayed the same for a second. Links and folders in the inbox are ignored.
+- A decision stands until the clerk changes it, a school that it didn't know of claims that half
+  day, or its winner withdraws. If only one claim is left, that one is paid.
+- A line goes to the first open period whose `last_day` isn't before the work. A period closes at the
+  very moment of its cutoff. If none is open, the teacher's pay waits until one is added.
+- A cutoff can be put off only if the worker reads the edit before that cutoff comes.
+- A change to the calendar or the rates applies to the whole year, and its differences are sent like
+  any others. The `year` can't change, the year can't leave out a day that's claimed, and it spans at
+  most 366 days. A running worker keeps the last good district.json while the file is bad.
+- Retries wait from two seconds to five minutes, and an hour after a refusal. In the last five
+  minutes before a cutoff, nothing gathers and retries wait at most 15 seconds.
+- `--once` doesn't gather or retry. The next run sends what was left.
+- The worker exits with 1 if it can't write to its folder, and carries on when it's started again.
