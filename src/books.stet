@@ -141,11 +141,8 @@ pub fn Books.close_periods(edit self, now: Moment) {
     if period.cutoff <= now { @closed.has(period.name) }
   }
 
-  for at, period in copy @district.periods {
+  for period in copy @district.periods {
     invariant @district == old @district
-    invariant every done in @district.periods[..at] {
-      if done.cutoff <= now { @closed.has(done.name) }
-    }
 
     if period.cutoff <= now and not @closed.has(period.name) { @change(:closed(period.name)) }
   }

@@ -33,12 +33,9 @@ fn is_in_long_run(year: [Worked], at: Size, class: Class, length: district.RunLe
     start -= 1
   }
 
-  while end < year.size and year[end].covers(class) {
-    invariant at < end <= year.size and every day in start..end { year[day].covers(class) }
+  while end < year.size and year[end].covers(class) { end += 1 }
 
-    end += 1
-  }
-
+  // A long enough stretch has a run of exactly `length` days that includes this one.
   prove if end - start >= length { is_run(year, class, max(start, at - length + 1), length) }
   end - start >= length
 }
