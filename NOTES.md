@@ -36,8 +36,9 @@ SPEC.md leaves these open. Each has the answer that the program follows today.
 - A row dated outside the school year is rejected. One dated later in the year is processed at once.
 - A bad cell rejects only its row. Broken CSV or a missing column rejects the whole file.
 - A file is taken once it has stayed the same for a second. Links and folders in the inbox are ignored.
-- A decision stands until the clerk changes it, a school that it didn't know of claims that half
-  day, or its winner withdraws. If only one claim is left, that one is paid.
+- A decision stands until the clerk changes it. It's set aside while its winner has withdrawn or a
+  school that it didn't know of claims that half day, and applies again afterward. If only one claim
+  is left, that one is paid.
 - A line goes to the first open period whose `last_day` isn't before the work. A period closes at the
   very moment of its cutoff. If none is open, the teacher's pay waits until one is added.
 - A cutoff can be put off only if the worker reads the edit before that cutoff comes.

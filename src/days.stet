@@ -31,10 +31,16 @@ pub type Day {
   pub readonly records: Map<Name, Record> = Map(),  // the latest from each school
   pub readonly decisions: Map<Half, Decision> = Map(),
 }
+  claim every school, record in @records { record.school == school }
+  claim every half, decision in @decisions { decision.half == half }
 
 pub fn Day.new() -> Day { Day {} }
 
 pub fn Record.class(self, half: Half) -> Class? {
+  spec taught = if half is :morning { @morning } else { @afternoon }
+  claim result?.name == taught
+  claim if result is some(class) { class.school == @school }
+
   name = try match half {
     :morning => @morning
     :afternoon => @afternoon
@@ -64,12 +70,48 @@ pub fn Day.add(edit self, record: Record) -> Arrival {
     other == record.school or @records.get(other) == (old @records).get(other)
   }
 
+  claim identical(@decisions, old @decisions)
+
   arrival = @arrival(record)
   if arrival is :newer { @records[record.school] = record }
   arrival
 }
 
-pub fn Day.decide(edit self, decision: Decision) { @decisions[decision.half] = decision }
+pub fn Day.decide(edit self, decision: Decision) {
+  claim identical(@records, old @records)
+  claim every half: Half {
+    @decisions.get(half)
+      == if half == decision.half { decision } else { (old @decisions).get(half) }
+  }
+
+  @decisions[decision.half] = decision
+}
+
+// Whether the school's latest record has a class in this half.
+pub spec fn Day.is_claimed_by(self, school: Name, half: Half) -> Bool {
+  @records.get(school) is some(record) and record.class(half) is not none
+}
+
+pub spec fn Day.is_contested(self, half: Half) -> Bool {
+  any one, _ in @records {
+    any other, _ in @records {
+      one != other and @is_claimed_by(one, half) and @is_claimed_by(other, half)
+    }
+  }
+}
+
+// Whether the decision is for a school that claims its half day, and knew of all that do.
+pub spec fn Day.is_settled_by(self, decision: Decision) -> Bool {
+  @is_claimed_by(decision.school, decision.half) and every school, _ in @records {
+    if @is_claimed_by(school, decision.half) { decision.claimants.has(school) }
+  }
+}
+
+// A claim stands if it has no rival, or if the clerk has settled the half day in its favor.
+pub spec fn Day.claim_stands(self, school: Name, half: Half) -> Bool {
+  if not @is_contested(half) { return @is_claimed_by(school, half) }
+  @decisions.get(half) is some(decision) and decision.school == school and @is_settled_by(decision)
+}
 
 pub fn Day.claims(self, half: Half) -> List<Class> {
   claim every class in result {
@@ -80,7 +122,18 @@ pub fn Day.claims(self, half: Half) -> List<Class> {
     if record.class(half) is some(class) { result.has(class) }
   }
 
-  @records.values().filter_map(record => record.class(half))
+  claim result.all_distinct(class => class.school)
+  claim (result.size > 1) == @is_contested(half)
+
+  rivals = @records.values().filter_map(record => record.class(half))
+  prove every class in rivals { @is_claimed_by(class.school, half) }
+  prove if rivals.size > 1 {
+    rivals[0].school != rivals[1].school
+      and @is_claimed_by(rivals[0].school, half)
+      and @is_claimed_by(rivals[1].school, half)
+  }
+
+  rivals
 }
 
 // Returns the one class that the teacher is paid for in this half, if there is one.
@@ -95,6 +148,13 @@ pub fn Day.paid_class(self, half: Half) -> Class? {
       and @claims(half).all(rival => decision.claimants.has(rival.school))
   }
 
+  // A claim that stands is always paid, and no other is.
+  claim every school, record in @records {
+    if @claim_stands(school, half) { result is not none and result == record.class(half) }
+  }
+
+  claim if result is some(class) { @claim_stands(class.school, half) }
+
   rivals = @claims(half)
   if rivals.size == 1 { return rivals[0] }
   decision = try @decisions.get(half)
@@ -103,7 +163,16 @@ pub fn Day.paid_class(self, half: Half) -> Class? {
 }
 
 pub fn Day.waits_for_clerk(self, half: Half) -> Bool {
+  claim result
+    == (@is_contested(half)
+      and not (@decisions.get(half) is some(decision) and @is_settled_by(decision)))
+
   @claims(half).size > 1 and @paid_class(half) is none
 }
 
-pub fn Day.is_claimed(self) -> Bool { Half.all.any(half => not @claims(half).is_empty()) }
+pub fn Day.is_claimed(self) -> Bool {
+  claim result
+    == any _, record in @records { record.morning is not none or record.afternoon is not none }
+
+  Half.all.any(half => not @claims(half).is_empty())
+}

@@ -51,3 +51,18 @@ test "the losers wait for the clerk again if the winner withdraws" {
   _ = day.add(record("OAK", 1, "", "", revision: 2))
   expect day.waits_for_clerk(:morning)
 }
+
+test "a decision applies again once the claims are back to those that the clerk knew of" {
+  var day = day_of([record("ELM", 1, "4B", ""), record("OAK", 1, "ART", "")])
+  day.decide(decision(1, :morning, "OAK", ["ELM", "OAK"]))
+  _ = day.add(record("YEW", 1, "GYM", ""))
+  _ = day.add(record("YEW", 1, "", "", revision: 2))
+  expect day.paid_class(:morning)?.school == "OAK"
+
+  // If revision 3 came first, the withdrawal would never be seen, and the pay has to be the same.
+  _ = day.add(record("OAK", 1, "", "", revision: 2))
+  expect day.paid_class(:morning)?.school == "ELM"
+
+  _ = day.add(record("OAK", 1, "ART", "", revision: 3))
+  expect day.paid_class(:morning)?.school == "OAK"
+}
