@@ -141,8 +141,16 @@ pub fn Books.close_periods(edit self, now: Moment) {
     if period.cutoff <= now { @closed.has(period.name) }
   }
 
+  // No period closes early, and nothing else changes.
+  claim every name in @closed {
+    (old @closed).has(name)
+      or any period in @district.periods { period.name == name and period.cutoff <= now }
+  }
+
+  claim identical(@accounts, old @accounts) and @district == old @district
+
   for period in copy @district.periods {
-    invariant @district == old @district
+    invariant @district == old @district and identical(@accounts, old @accounts)
 
     if period.cutoff <= now and not @closed.has(period.name) { @change(:closed(period.name)) }
   }
@@ -190,6 +198,22 @@ pub fn Books.address(self, teacher: Code) -> Adjustment? {
     every entry in adjustment.lines { not @closed.has(entry.period) }
   }
 
+  claim if result is some(adjustment) {
+    every entry in adjustment.lines {
+      district.pays_soonest(@district.periods, @closed, entry.date, entry.period)
+    }
+  }
+
+  claim if result is some(adjustment) {
+    adjustment.teacher == teacher
+      and adjustment.id == @adjustment_id(teacher, @accounts[teacher].ledger.last_number)
+  }
+
+  // Pay is held back only for want of an open period.
+  claim (result is not none) == every line in @accounts[teacher].ledger.pending {
+    any period in @district.periods { period.can_pay(@closed, line.date) }
+  }
+
   dealings = @accounts[teacher].ledger
   var lines = List<Entry>()
   for line in dealings.pending {
@@ -202,6 +226,12 @@ pub fn Books.address(self, teacher: Code) -> Adjustment? {
 
 pub fn Books.adjustment_id(self, teacher: Str, number: Int) -> Text {
   "{@district.year}.{teacher}.{number}"
+}
+
+// Payroll keeps one adjustment for each id, so it would drop one that shared another's.
+pub proof fn ids_differ(books: Books, teacher: Code, number: Int, other: Code, other_number: Int) {
+  require teacher != other or number != other_number
+  claim books.adjustment_id(teacher, number) != books.adjustment_id(other, other_number)
 }
 
 pub fn Books.confirm(edit self, teacher: Code, periods: [Code]) {

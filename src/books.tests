@@ -86,3 +86,16 @@ test "a pending adjustment keeps its id and amounts, and moves past a cutoff" {
   books.close_periods(moment("2200-01-01T00:00:00Z"))
   expect books.address("ANN") is none
 }
+
+test "each line of an adjustment goes to the soonest period that can pay it" {
+  var books = books_with(["2027-01-29", "2027-02-26", "2027-03-01"].map(day => Record {
+    ..record("ELM", 1, "4B", "4B"),
+    date: date(day),
+  }))
+
+  books.issue("ANN")
+  expect books.address("ANN")?.lines.map(line => line.period) == ["jan", "feb", "mar"]
+
+  books.close_periods(moment("2027-02-01T10:00:00Z"))
+  expect books.address("ANN")?.lines.map(line => line.period) == ["feb", "feb", "mar"]
+}

@@ -34,6 +34,14 @@ pub data District { year: Code, calendar: Calendar, rates: Rates, periods: Perio
 pub District is Json { is_saved = true }
 
 fn are_in_order(periods: [Period]) -> Bool {
+  claim result == every at, period in periods {
+    every earlier in periods[..at] {
+      earlier.name != period.name
+        and earlier.last_day < period.last_day
+        and earlier.cutoff < period.cutoff
+    }
+  }
+
   for at, period in periods {
     for earlier in periods[..at] {
       if earlier.name == period.name { return false }
@@ -62,12 +70,28 @@ pub fn Calendar.school_days(self) -> List<Date> {
   @first_day.through(@last_day).filter(date => @is_school_day(date))
 }
 
+pub spec fn Period.can_pay(self, closed: [Code], date: Date) -> Bool {
+  date <= @last_day and not closed.has(@name)
+}
+
+// Whether the period with this name can pay for work on `date`, and none that can would pay sooner.
+pub spec fn pays_soonest(periods: [Period], closed: [Code], date: Date, name: Code) -> Bool {
+  any period in periods {
+    period.name == name and period.can_pay(closed, date) and every other in periods {
+      if other.can_pay(closed, date) {
+        period.last_day <= other.last_day and period.cutoff <= other.cutoff
+      }
+    }
+  }
+}
+
 // Returns the period that pays for work on `date`: its own, or the next one that's still open.
-pub fn open_period(periods: [Period], closed: [Code], date: Date) -> Code? {
+pub fn open_period(periods: Periods, closed: [Code], date: Date) -> Code? {
   claim if result is some(name) {
     not closed.has(name) and periods.any(period => period.name == name and date <= period.last_day)
   }
 
+  claim if result is some(name) { pays_soonest(periods, closed, date, name) }
   claim if result is none {
     every period in periods { closed.has(period.name) or period.last_day < date }
   }
