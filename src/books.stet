@@ -2,7 +2,7 @@
 import bytes { Bytes }
 import json { Json }
 import time { Date }
-import ./days { Day, Decision, Record }
+import ./days { Day, Decision, Half, Name, Record }
 import ./district { Code, District }
 import ./ledger { Ledger, OutOfTurn }
 import ./pay { Line }
@@ -30,6 +30,13 @@ pub type Books {
   claim every method {
     every period in old @closed { @closed.has(period) }
   }
+  // A record or a decision is only ever kept under its own teacher and date.
+  claim every teacher, account in @accounts {
+    every date, day in account.days { day.is_about(teacher, date) }
+  }
+  // Only a school changes a record, and only the clerk a decision.
+  claim every method except [replay, change, submit] { @has_records_of(old self, except: none) }
+  claim every method except [replay, change, decide] { @has_decisions_of(old self, except: none) }
 
 // An adjustment as payroll sees it.
 pub data Adjustment { id: Text, teacher: Code, lines: List<Entry> }
@@ -43,10 +50,71 @@ pub fn Books.new(district: District) -> Books {
   Books { district, unsaved: [:configured(district)] }
 }
 
+pub spec fn Books.record_for(self, teacher: Code, date: Date, school: Name) -> Record? {
+  @accounts.get(teacher)?.days.get(date)?.records.get(school)
+}
+
+pub spec fn Books.decision_for(self, teacher: Code, date: Date, half: Half) -> Decision? {
+  @accounts.get(teacher)?.days.get(date)?.decisions.get(half)
+}
+
+// Whether the records are just those that `other` has, with `except` put in its own place.
+pub spec fn Books.has_records_of(self, other: Books, except: Record?) -> Bool {
+  every teacher: Code {
+    every date: Date {
+      every school: Name {
+        if except is some(new)
+            and new.teacher == teacher
+            and new.date == date
+            and new.school == school {
+          @record_for(teacher, date, school) == new
+        } else {
+          @record_for(teacher, date, school) == other.record_for(teacher, date, school)
+        }
+      }
+    }
+  }
+}
+
+// The same, for the decisions.
+pub spec fn Books.has_decisions_of(self, other: Books, except: Decision?) -> Bool {
+  every teacher: Code {
+    every date: Date {
+      every half: Half {
+        if except is some(new)
+            and new.teacher == teacher
+            and new.date == date
+            and new.half == half {
+          @decision_for(teacher, date, half) == new
+        } else {
+          @decision_for(teacher, date, half) == other.decision_for(teacher, date, half)
+        }
+      }
+    }
+  }
+}
+
+// Whether the record's revision is higher than any that's held from its school for that day.
+pub spec fn Books.is_newer(self, record: Record) -> Bool {
+  had = @record_for(record.teacher, record.date, record.school) else return true
+  had.revision < record.revision
+}
+
 // Makes a change that has already been saved.
 pub fn Books.replay(edit self, event: Event) {
   claim event is :configured(_) or @district == old @district
   claim @closed == if event is :closed(period) { old @closed + [period] } else { old @closed }
+  claim if event is :recorded(record) and (old self).is_newer(record) {
+    @has_records_of(old self, except: record)
+  } else {
+    @has_records_of(old self, except: none)
+  }
+
+  claim if event is :decided(decision) {
+    @has_decisions_of(old self, except: decision)
+  } else {
+    @has_decisions_of(old self, except: none)
+  }
 
   match event {
     :configured(terms) => @district = terms
@@ -70,6 +138,17 @@ fn ledger_in(edit accounts: Map<Code, Account>, teacher: Code) -> edit Ledger {
 fn Books.change(edit self, event: Event) {
   claim event is :configured(_) or @district == old @district
   claim @closed == if event is :closed(period) { old @closed + [period] } else { old @closed }
+  claim if event is :recorded(record) and (old self).is_newer(record) {
+    @has_records_of(old self, except: record)
+  } else {
+    @has_records_of(old self, except: none)
+  }
+
+  claim if event is :decided(decision) {
+    @has_decisions_of(old self, except: decision)
+  } else {
+    @has_decisions_of(old self, except: none)
+  }
 
   @replay(event) catch OutOfTurn(_) { panic("the worker settles one adjustment at a time") }
   @unsaved.push(event)
@@ -105,6 +184,20 @@ pub fn Books.configure(edit self, terms: District) {
 }
 
 pub fn Books.submit(edit self, record: Record) {
+  spec calendar = (old @district).calendar
+  spec had = (old self).record_for(record.teacher, record.date, record.school)
+  spec is_newer = (old self).is_newer(record)
+
+  // A record is refused only if it's outside the year, or contradicts its own revision.
+  claim fails
+    == (record.date < calendar.first_day
+      or record.date > calendar.last_day
+      or (had is some(earlier) and earlier.revision == record.revision and earlier != record))
+  claim if fails or not is_newer { identical(self, old self) }
+
+  // A newer one takes the place of its school's for that teacher and date, and of no other.
+  claim if succeeds and is_newer { @has_records_of(old self, except: record) }
+
   if not @district.calendar.is_in_year(record.date) {
     fail Refused { reason: "{record.date} is outside the school year" }
   }
@@ -120,6 +213,19 @@ pub fn Books.submit(edit self, record: Record) {
 
 // Takes the clerk's decision, if it settles the claims as they now stand.
 pub fn Books.decide(edit self, decision: Decision) {
+  claim succeeds
+    == ((old self).day(decision.teacher, decision.date) is some(claimed)
+      and claimed.is_contested(decision.half)
+      and claimed.is_settled_by(decision))
+  claim if fails { identical(self, old self) }
+
+  // The school that the clerk chose is then paid.
+  claim if succeeds {
+    @day(decision.teacher, decision.date)?.paid_class(decision.half)?.school == decision.school
+  }
+
+  claim if succeeds { @has_decisions_of(old self, except: decision) }
+
   var day = copy @day(decision.teacher, decision.date) else Day.new()
   if day.claims(decision.half).size < 2 { fail Refused { reason: "that half day has no conflict" } }
 
@@ -129,7 +235,18 @@ pub fn Books.decide(edit self, decision: Decision) {
     fail Refused { reason: "that half day is claimed by {schools}" }
   }
 
+  spec before = self
   @change(:decided(decision))
+  spec settled = @day(decision.teacher, decision.date) else day
+  prove @decision_for(decision.teacher, decision.date, decision.half) == decision
+  prove every school: Name {
+    @record_for(decision.teacher, decision.date, school)
+      == before.record_for(decision.teacher, decision.date, school)
+  }
+
+  prove every school: Name { settled.records.get(school) == day.records.get(school) }
+  prove settled.is_settled_by(decision)
+  prove settled.claim_stands(decision.school, decision.half)
 }
 
 pub fn Books.closes_a_period_by(self, moment: Moment) -> Bool {

@@ -33,6 +33,10 @@ test "a decision has to settle the claims as they stand" {
     reason: "that half day is claimed by ELM, OAK, YEW",
   }
 
+  expect books.decide(decision(2, :morning, "ELM", ["ELM", "OAK"])) fails Refused {
+    reason: "that half day has no conflict",
+  }
+
   books.decide(decision(1, :morning, "OAK", ["ELM", "OAK", "YEW"]))
   expect books.day("ANN", feb(1))?.paid_class(:morning)?.school == "OAK"
 }

@@ -36,6 +36,11 @@ pub type Day {
 
 pub fn Day.new() -> Day { Day {} }
 
+pub spec fn Day.is_about(self, teacher: Code, date: Date) -> Bool {
+  (every _, record in @records { record.teacher == teacher and record.date == date })
+    and every _, decision in @decisions { decision.teacher == teacher and decision.date == date }
+}
+
 pub fn Record.class(self, half: Half) -> Class? {
   spec taught = if half is :morning { @morning } else { @afternoon }
   claim result?.name == taught
