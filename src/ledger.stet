@@ -16,6 +16,9 @@ pub type Ledger {
     @posted.size >= (old @posted).size and @posted[..(old @posted).size] == old @posted
   }
   claim every method { @last_number >= old @last_number }
+  claim every method {
+    @last_number > old @last_number or @pending.is_empty() or @pending == old @pending
+  }
 
 // The step doesn't follow from the ones before it.
 pub data OutOfTurn {}
@@ -37,6 +40,15 @@ pub fn difference(earned: [Line], posted: [Line]) -> List<Line> {
   claim posted.sum(line => line.cents) + result.sum(line => line.cents)
     == earned.sum(line => line.cents)
   claim every line in result { line.cents != 0 }
+
+  // There's one line for each day that differs, in order of date.
+  claim result.all_distinct(line => line.date)
+  claim every at in 1..result.size { result[at - 1].date <= result[at].date }
+  claim every line in result {
+    line.cents == total_on(earned, line.date) - total_on(posted, line.date)
+  }
+
+  claim result.is_empty() == every date: Date { total_on(posted, date) == total_on(earned, date) }
 
   var owed = Map<Date, Int>()
   for at, line in earned {
@@ -61,6 +73,14 @@ pub fn difference(earned: [Line], posted: [Line]) -> List<Line> {
   for date, cents in owed {
     invariant lines.sum(each => each.cents) + _rest.entry_list().sum(entry => entry.value)
       == owed.values().sum()
+    invariant lines.all_distinct(each => each.date)
+    invariant every each in lines {
+      not _rest.has(each.date) and owed.get(each.date) == each.cents
+    }
+
+    invariant every day: Date {
+      total_on(lines, day) == if _rest.has(day) { 0 } else { owed.get(day) else 0 }
+    }
 
     if cents != 0 { lines.push(Line { date, cents }) }
   }
@@ -88,6 +108,15 @@ pub fn Ledger.confirm(edit self, periods: [Code]) {
     @posted_lines() == (old self).posted_lines() + old @pending and @pending.is_empty()
   }
 
+  claim @last_number == old @last_number
+  claim if succeeds {
+    every at, period in periods {
+      @posted.get((old @posted).size + at) is some(posting)
+        and posting.period == period
+        and posting.adjustment == @last_number
+    }
+  }
+
   if periods.size != @pending.size { fail OutOfTurn {} }
   postings = List.filled_by(periods.size, at => Posting {
     adjustment: @last_number,
@@ -101,7 +130,7 @@ pub fn Ledger.confirm(edit self, periods: [Code]) {
 
 // Payroll will never take the pending adjustment, so its amounts are owed again.
 pub fn Ledger.abandon(edit self) {
-  claim @pending.is_empty() and @posted == old @posted
+  claim @pending.is_empty() and @posted == old @posted and @last_number == old @last_number
 
   @pending.clear()
 }
