@@ -37,6 +37,16 @@ pub type Books {
   // Only a school changes a record, and only the clerk a decision.
   claim every method except [replay, change, submit] { @has_records_of(old self, except: none) }
   claim every method except [replay, change, decide] { @has_decisions_of(old self, except: none) }
+  // Only dealings with payroll change a ledger, and nothing ever undoes them.
+  claim every method except [replay, change, issue, confirm, abandon] {
+    @has_ledgers_of(old self, except: none)
+  }
+  claim every method {
+    every teacher: Code { @ledger_for(teacher).follows((old self).ledger_for(teacher)) }
+  }
+  // The year is a part of each adjustment's id.
+  claim every method except [replay, change] { @district.year == (old @district).year }
+  claim every method except [replay, change, configure] { @district == old @district }
 
 // An adjustment as payroll sees it.
 pub data Adjustment { id: Text, teacher: Code, lines: List<Entry> }
@@ -56,6 +66,10 @@ pub spec fn Books.record_for(self, teacher: Code, date: Date, school: Name) -> R
 
 pub spec fn Books.decision_for(self, teacher: Code, date: Date, half: Half) -> Decision? {
   @accounts.get(teacher)?.days.get(date)?.decisions.get(half)
+}
+
+pub spec fn Books.ledger_for(self, teacher: Code) -> Ledger {
+  @accounts.get(teacher)?.ledger else Ledger.new()
 }
 
 // Whether the records are just those that `other` has, with `except` put in its own place.
@@ -94,27 +108,39 @@ pub spec fn Books.has_decisions_of(self, other: Books, except: Decision?) -> Boo
   }
 }
 
+// Whether each ledger is as `other` has it, apart from that of the teacher `except`.
+pub spec fn Books.has_ledgers_of(self, other: Books, except: Code?) -> Bool {
+  every teacher: Code {
+    teacher == except or @ledger_for(teacher) == other.ledger_for(teacher)
+  }
+}
+
 // Whether the record's revision is higher than any that's held from its school for that day.
 pub spec fn Books.is_newer(self, record: Record) -> Bool {
   had = @record_for(record.teacher, record.date, record.school) else return true
   had.revision < record.revision
 }
 
+// Whether the accounts are as they were in `before`, apart from what the event is about.
+pub spec fn Books.differs_only_by(self, before: Books, event: Event) -> Bool {
+  record: Record? = if event is :recorded(sent) and before.is_newer(sent) { sent } else { none }
+  decision: Decision? = if event is :decided(made) { made } else { none }
+  payee: Code? = if event is :issued(teacher, _) | :confirmed(teacher, _) | :abandoned(teacher) {
+    teacher
+  } else {
+    none
+  }
+
+  @has_records_of(before, except: record)
+    and @has_decisions_of(before, except: decision)
+    and @has_ledgers_of(before, except: payee)
+}
+
 // Makes a change that has already been saved.
 pub fn Books.replay(edit self, event: Event) {
   claim event is :configured(_) or @district == old @district
   claim @closed == if event is :closed(period) { old @closed + [period] } else { old @closed }
-  claim if event is :recorded(record) and (old self).is_newer(record) {
-    @has_records_of(old self, except: record)
-  } else {
-    @has_records_of(old self, except: none)
-  }
-
-  claim if event is :decided(decision) {
-    @has_decisions_of(old self, except: decision)
-  } else {
-    @has_decisions_of(old self, except: none)
-  }
+  claim @differs_only_by(old self, event)
 
   match event {
     :configured(terms) => @district = terms
@@ -138,17 +164,7 @@ fn ledger_in(edit accounts: Map<Code, Account>, teacher: Code) -> edit Ledger {
 fn Books.change(edit self, event: Event) {
   claim event is :configured(_) or @district == old @district
   claim @closed == if event is :closed(period) { old @closed + [period] } else { old @closed }
-  claim if event is :recorded(record) and (old self).is_newer(record) {
-    @has_records_of(old self, except: record)
-  } else {
-    @has_records_of(old self, except: none)
-  }
-
-  claim if event is :decided(decision) {
-    @has_decisions_of(old self, except: decision)
-  } else {
-    @has_decisions_of(old self, except: none)
-  }
+  claim @differs_only_by(old self, event)
 
   @replay(event) catch OutOfTurn(_) { panic("the worker settles one adjustment at a time") }
   @unsaved.push(event)
@@ -163,6 +179,16 @@ pub fn Books.day(self, teacher: Str, date: Date) -> read Day? {
 
 // Takes a corrected calendar, rates or periods. They apply to the whole year.
 pub fn Books.configure(edit self, terms: District) {
+  claim if succeeds { @district == terms } else { identical(self, old self) }
+  claim identical(@accounts, old @accounts) and @closed == old @closed
+  claim succeeds
+    == (terms == old @district
+      or (terms.year == (old @district).year and every _, account in @accounts {
+        every date, day in account.days {
+          not day.is_claimed() or terms.calendar.first_day <= date <= terms.calendar.last_day
+        }
+      }))
+
   if terms == @district { return }
 
   // Next year's file, left in this year's folder, would otherwise take back everyone's pay.
@@ -264,7 +290,7 @@ pub fn Books.close_periods(edit self, now: Moment) {
       or any period in @district.periods { period.name == name and period.cutoff <= now }
   }
 
-  claim identical(@accounts, old @accounts) and @district == old @district
+  claim identical(@accounts, old @accounts)
 
   for period in copy @district.periods {
     invariant @district == old @district and identical(@accounts, old @accounts)
@@ -282,6 +308,13 @@ pub fn Books.owed(self, teacher: Str) -> List<Line> {
     }
   }
 
+  claim if @accounts.get(teacher) is some(account) {
+    account.ledger.posted_lines().sum(line => line.cents) + result.sum(line => line.cents)
+      == pay.earnings(account.days, @district).sum(line => line.cents)
+  } else {
+    result.is_empty()
+  }
+
   account = @accounts.get(teacher) else return []
   ledger.difference(pay.earnings(account.days, @district), account.ledger.posted_lines())
 }
@@ -291,11 +324,31 @@ pub fn Books.has_pending(self, teacher: Str) -> Bool {
 }
 
 pub fn Books.is_up_to_date(self, teacher: Str) -> Bool {
+  claim if @accounts.get(teacher) is some(account) {
+    result
+      == (account.ledger.pending.is_empty() and every date: Date {
+        ledger.total_on(account.ledger.posted_lines(), date)
+          == ledger.total_on(pay.earnings(account.days, @district), date)
+      })
+  } else {
+    result
+  }
+
   not @has_pending(teacher) and @owed(teacher).is_empty()
 }
 
 // Turns what's owed into the teacher's next adjustment, unless one is still pending.
 pub fn Books.issue(edit self, teacher: Code) {
+  spec before = (old self).ledger_for(teacher)
+  claim if before.pending.is_empty() {
+    @ledger_for(teacher).pending == (old self).owed(teacher)
+  } else {
+    identical(self, old self)
+  }
+
+  claim @ledger_for(teacher).posted == before.posted
+  claim @has_ledgers_of(old self, except: teacher)
+
   if @has_pending(teacher) { return }
   lines = @owed(teacher)
   if not lines.is_empty() { @change(:issued(teacher, lines)) }
@@ -352,7 +405,18 @@ pub proof fn ids_differ(books: Books, teacher: Code, number: Int, other: Code, o
 }
 
 pub fn Books.confirm(edit self, teacher: Code, periods: [Code]) {
+  spec before = (old self).ledger_for(teacher)
+  claim @ledger_for(teacher).posted_lines() == before.posted_lines() + before.pending
+  claim @ledger_for(teacher).pending.is_empty()
+  claim @has_ledgers_of(old self, except: teacher)
+
   @change(:confirmed(teacher, copy periods))
 }
 
-pub fn Books.abandon(edit self, teacher: Code) { @change(:abandoned(teacher)) }
+pub fn Books.abandon(edit self, teacher: Code) {
+  claim @ledger_for(teacher).posted == (old self).ledger_for(teacher).posted
+  claim @ledger_for(teacher).pending.is_empty()
+  claim @has_ledgers_of(old self, except: teacher)
+
+  @change(:abandoned(teacher))
+}

@@ -16,14 +16,20 @@ pub type Ledger {
     @posted.size >= (old @posted).size and @posted[..(old @posted).size] == old @posted
   }
   claim every method { @last_number >= old @last_number }
-  claim every method {
-    @last_number > old @last_number or @pending.is_empty() or @pending == old @pending
-  }
+  claim every method { @follows(old self) }
 
 // The step doesn't follow from the ones before it.
 pub data OutOfTurn {}
 
 pub fn Ledger.new() -> Ledger { Ledger {} }
+
+// Whether the ledger keeps all that `earlier` had posted, and reuses no number for other amounts.
+pub spec fn Ledger.follows(self, earlier: Ledger) -> Bool {
+  earlier.posted.is_prefix_of(@posted)
+    and (@last_number > earlier.last_number
+      or (@last_number == earlier.last_number
+        and (@pending.is_empty() or @pending == earlier.pending)))
+}
 
 pub spec fn total_on(lines: [Line], date: Date) -> Int {
   lines.sum(line => if line.date == date { line.cents } else { 0 })
