@@ -115,6 +115,13 @@ pub spec fn Books.has_ledgers_of(self, other: Books, except: Code?) -> Bool {
   }
 }
 
+// Whether each teacher that `other` knows has the very same days, and so the same earnings.
+pub spec fn Books.has_days_of(self, other: Books) -> Bool {
+  every teacher, had in other.accounts {
+    @accounts.get(teacher) is some(account) and identical(account.days, had.days)
+  }
+}
+
 // Whether the record's revision is higher than any that's held from its school for that day.
 pub spec fn Books.is_newer(self, record: Record) -> Bool {
   had = @record_for(record.teacher, record.date, record.school) else return true
@@ -134,6 +141,7 @@ pub spec fn Books.differs_only_by(self, before: Books, event: Event) -> Bool {
   @has_records_of(before, except: record)
     and @has_decisions_of(before, except: decision)
     and @has_ledgers_of(before, except: payee)
+    and (payee is none or @has_days_of(before))
 }
 
 // Makes a change that has already been saved.
@@ -347,7 +355,7 @@ pub fn Books.issue(edit self, teacher: Code) {
   }
 
   claim @ledger_for(teacher).posted == before.posted
-  claim @has_ledgers_of(old self, except: teacher)
+  claim @has_ledgers_of(old self, except: teacher) and @has_days_of(old self)
 
   if @has_pending(teacher) { return }
   lines = @owed(teacher)
@@ -408,7 +416,7 @@ pub fn Books.confirm(edit self, teacher: Code, periods: [Code]) {
   spec before = (old self).ledger_for(teacher)
   claim @ledger_for(teacher).posted_lines() == before.posted_lines() + before.pending
   claim @ledger_for(teacher).pending.is_empty()
-  claim @has_ledgers_of(old self, except: teacher)
+  claim @has_ledgers_of(old self, except: teacher) and @has_days_of(old self)
 
   @change(:confirmed(teacher, copy periods))
 }
@@ -416,7 +424,7 @@ pub fn Books.confirm(edit self, teacher: Code, periods: [Code]) {
 pub fn Books.abandon(edit self, teacher: Code) {
   claim @ledger_for(teacher).posted == (old self).ledger_for(teacher).posted
   claim @ledger_for(teacher).pending.is_empty()
-  claim @has_ledgers_of(old self, except: teacher)
+  claim @has_ledgers_of(old self, except: teacher) and @has_days_of(old self)
 
   @change(:abandoned(teacher))
 }
