@@ -68,6 +68,10 @@ pub spec fn Books.decision_for(self, teacher: Code, date: Date, half: Half) -> D
   @accounts.get(teacher)?.days.get(date)?.decisions.get(half)
 }
 
+pub spec fn Books.days_for(self, teacher: Code) -> Map<Date, Day> {
+  @accounts.get(teacher)?.days else Map()
+}
+
 pub spec fn Books.ledger_for(self, teacher: Code) -> Ledger {
   @accounts.get(teacher)?.ledger else Ledger.new()
 }

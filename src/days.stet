@@ -181,3 +181,19 @@ pub fn Day.is_claimed(self) -> Bool {
 
   Half.all.any(half => not @claims(half).is_empty())
 }
+
+// A day's pay doesn't depend on the order in which its records and decisions were stored.
+pub proof fn pays_alike(one: Day, other: Day, half: Half) {
+  require every school: Name { one.records.get(school) == other.records.get(school) }
+  require one.decisions.get(half) == other.decisions.get(half)
+  claim one.paid_class(half) == other.paid_class(half)
+
+  prove every school: Name {
+    one.is_claimed_by(school, half) == other.is_claimed_by(school, half)
+  }
+
+  prove one.is_contested(half) == other.is_contested(half)
+  prove every school: Name {
+    one.claim_stands(school, half) == other.claim_stands(school, half)
+  }
+}

@@ -94,3 +94,14 @@ pub fn earnings(recorded: Map<Date, Day>, terms: District) -> List<Line> {
     Line { date: dates[at], cents: morning - morning / 2 + afternoon / 2 }
   })
 }
+
+// Nothing about the records matters but the class that's paid for each half day.
+pub proof fn earn_alike(one: Map<Date, Day>, other: Map<Date, Day>, terms: District) {
+  require every date: Date {
+    every half: Half {
+      one.get(date)?.paid_class(half) == other.get(date)?.paid_class(half)
+    }
+  }
+
+  claim earnings(one, terms) == earnings(other, terms)
+}
