@@ -44,6 +44,11 @@ pub type Books {
   claim every method {
     every teacher: Code { @ledger_for(teacher).follows((old self).ledger_for(teacher)) }
   }
+  // Nothing changes without an event for the journal.
+  claim every method except [replay, take_unsaved] {
+    (old @unsaved).is_prefix_of(@unsaved)
+      and (@unsaved.size > (old @unsaved).size or identical(self, old self))
+  }
   // The year is a part of each adjustment's id.
   claim every method except [replay, change] { @district.year == (old @district).year }
   claim every method except [replay, change, configure] { @district == old @district }
@@ -150,6 +155,7 @@ pub spec fn Books.differs_only_by(self, before: Books, event: Event) -> Bool {
 
 // Makes a change that has already been saved.
 pub fn Books.replay(edit self, event: Event) {
+  claim @unsaved == old @unsaved
   claim event is :configured(_) or @district == old @district
   claim @closed == if event is :closed(period) { old @closed + [period] } else { old @closed }
   claim @differs_only_by(old self, event)
@@ -174,6 +180,7 @@ fn ledger_in(edit accounts: Map<Code, Account>, teacher: Code) -> edit Ledger {
 }
 
 fn Books.change(edit self, event: Event) {
+  claim @unsaved == old @unsaved + [event]
   claim event is :configured(_) or @district == old @district
   claim @closed == if event is :closed(period) { old @closed + [period] } else { old @closed }
   claim @differs_only_by(old self, event)
@@ -306,6 +313,8 @@ pub fn Books.close_periods(edit self, now: Moment) {
 
   for period in copy @district.periods {
     invariant @district == old @district and identical(@accounts, old @accounts)
+    invariant (old @unsaved).is_prefix_of(@unsaved)
+    invariant @unsaved.size > (old @unsaved).size or identical(self, old self)
 
     if period.cutoff <= now and not @closed.has(period.name) { @change(:closed(period.name)) }
   }

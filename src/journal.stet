@@ -23,6 +23,11 @@ pub fn read(folder: Path) -> Books {
 // Saves all of the books' new events or none, and returns them. After a failure the books are ahead
 // of the disk, so the worker has to stop.
 pub fn Journal.save(edit self, edit current: Books) -> List<Event> {
+  claim if succeeds { result == old current.unsaved and current.unsaved.is_empty() }
+  claim if succeeds and not result.is_empty() {
+    any wal.BlockingLog.append(_, saved) returned _ { saved == bytes.encode(result) }
+  }
+
   events = current.take_unsaved()
   if not events.is_empty() { @log.append(bytes.encode(events)) }
   events

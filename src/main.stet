@@ -14,7 +14,14 @@ import ./district { Code }
 import ./journal
 import ./payroll
 import ./reports
+import ./trays
 import ./worker
+
+// There's no way around the functions whose claims say what's saved, sent and archived.
+claim never uses books.Books.replay except [books.Books.change, journal.replay]
+claim never uses books.Books.take_unsaved except [journal.Journal.save, journal.replay]
+claim never uses books.Books.address except [worker.Worker.dispatch]
+claim never uses trays.Tray.finish except [worker.Worker.scan]
 
 // Turns schools' timesheets into pay adjustments for substitute teachers.
 data Options { command: Command }

@@ -142,6 +142,15 @@ fn Worker.note_everyone(edit self) {
 }
 
 fn Worker.scan(edit self) {
+  // A file isn't archived until all that it changed is in the journal.
+  claim before Tray.finish(_, _, _) {
+    after Books.submit(_, _) returned _ { Journal.save returned _ }
+  }
+
+  claim before Tray.finish(_, _, _) {
+    after Books.decide(_, _) returned _ { Journal.save returned _ }
+  }
+
   @reload_district()
   @books.close_periods(Clock.now())
   @save()
@@ -197,6 +206,21 @@ fn Worker.take_timesheet(edit self, contents: [u8]) -> List<Text> {
 
 // Hands an adjustment to each idle sender, for as long as teachers are due.
 fn Worker.dispatch(edit self) {
+  // Only what's in the journal is sent, and not to a period whose cutoff has come by the clock.
+  claim before Books.address(current, _) {
+    current.unsaved.is_empty() and Journal.save never failed
+  }
+
+  claim before Books.address(current, _) {
+    last Clock.now returned now and every period in current.district.periods {
+      period.cutoff > now or current.closed.has(period.name)
+    }
+  }
+
+  claim before Requests.handle(request) {
+    if request is :put(sent) { last Books.address returned addressed and addressed == sent }
+  }
+
   if @books.closes_a_period_by(Clock.now() + last_call) { @schedule.hurry(Clock.monotonic()) }
 
   var teachers = List<Code>()
