@@ -1,4 +1,3 @@
-import ./books { Entry }
 import ./samples { feb }
 
 fn answer(status: u16, body: Str) -> Outcome {
@@ -17,6 +16,8 @@ test "payroll says which periods it used" {
 
 test "an answer about anything else settles nothing" {
   expect answer(200, each("", "<html>", held.replace("100", "101"), held.replace(".1", ".2")))
+    is :unknown(_)
+  expect answer(200, each(held.replace(`:"ANN"`, `:"BO"`), held.replace("02-02", "02-03")))
     is :unknown(_)
   expect answer(each(202, 401, 409, 422, 500), held) is :unknown(_)
 }

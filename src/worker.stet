@@ -243,6 +243,18 @@ fn Worker.dispatch(edit self) {
 }
 
 fn Worker.take_answer(edit self, answer: Answer) {
+  // An adjustment stays pending until payroll has posted or refused it, and no longer.
+  claim before Books.confirm(_, payee, used) {
+    payee == answer.adjustment.teacher and answer.outcome is :posted(held) and held == used
+  }
+
+  claim before Books.abandon(_, payee) {
+    payee == answer.adjustment.teacher and answer.outcome is :refused(_)
+  }
+
+  claim answer.outcome is :unknown(_)
+    or @books.ledger_for(answer.adjustment.teacher).pending.is_empty()
+
   Adjustment { id, teacher, lines } = answer.adjustment
   match answer.outcome {
     :posted(periods) => {
