@@ -294,6 +294,10 @@ pub fn Books.decide(edit self, decision: Decision) {
   prove settled.claim_stands(decision.school, decision.half)
 }
 
+pub spec fn Books.has_closed_all_due(self, now: Moment) -> Bool {
+  every period in @district.periods { period.cutoff > now or @closed.has(period.name) }
+}
+
 pub fn Books.closes_a_period_by(self, moment: Moment) -> Bool {
   @district.periods.any(period => period.cutoff <= moment and not @closed.has(period.name))
 }

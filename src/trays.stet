@@ -58,6 +58,8 @@ pub fn Tray.read(self, name: Str) -> List<u8>? {
 
 // Archives a file, with a report of what was wrong with it, if anything was.
 pub fn Tray.finish(self, name: Str, problems: [Text]) {
+  claim before io.rename(_, _, _) { problems.is_empty() or io.save returned _ }
+
   if not problems.is_empty() {
     io.save("{@top}/rejected/{name}.txt", "{problems.join("\n")}\n")
     Log.line("problems in {name}: {problems.size}, listed in rejected/")

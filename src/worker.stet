@@ -7,11 +7,12 @@ import system
 import tasks
 import ./books { Adjustment, Books, Refused }
 import ./clerk
+import ./days { Record }
 import ./district { Code, District, Dollars }
 import ./journal { Journal }
 import ./payroll { Outcome, Payroll }
 import ./schedule { Ending, Schedule, max_sending }
-import ./timesheet { Problem }
+import ./timesheet { Problem, Row }
 import ./trays { Tray }
 
 const scan_interval = 1s
@@ -118,6 +119,10 @@ fn read_district(folder: Path) -> District {
 }
 
 fn Worker.configure(edit self, terms: District) {
+  claim before Books.configure(current, _) {
+    last Clock.now returned now and current.has_closed_all_due(now)
+  }
+
   // This comes first, so that a file that's edited after a cutoff can't reopen its period.
   @books.close_periods(Clock.now())
   @books.configure(terms) catch Refused(refusal) { fail BadDistrict { reason: refusal.reason } }
@@ -194,14 +199,37 @@ fn Worker.reload_district(edit self) {
 }
 
 fn Worker.take_timesheet(edit self, contents: [u8]) -> List<Text> {
-  var sheet = timesheet.parse(contents)
-  for row in sheet.rows {
-    @books.submit(row.record) catch refusal {
-      sheet.problems.push(Problem { line: row.line, reason: refusal.reason })
-    }
+  spec parsed = timesheet.parse(contents)
+  claim any submit_rows(rows: rows) returned refused {
+    rows == parsed.rows and result.size == parsed.problems.size + refused.size
   }
 
-  sheet.problems.sorted_by(problem => problem.line else 0).map(problem => problem.describe())
+  sheet = timesheet.parse(contents)
+  problems = sheet.problems + submit_rows(edit @books, sheet.rows)
+  problems.sorted_by(problem => problem.line else 0).map(problem => problem.describe())
+}
+
+fn submit_rows(edit current: Books, rows: [Row]) -> List<Problem> {
+  // Each row is reported, or else the books have that revision or a higher one.
+  claim every row in rows {
+    result.any(problem => problem.line == row.line) or not current.is_newer(row.record)
+  }
+
+  var refused = List<Problem>()
+  for at, row in rows {
+    invariant every done in rows[..at] {
+      refused.any(problem => problem.line == done.line) or not current.is_newer(done.record)
+    }
+
+    spec before = current
+    current.submit(row.record) catch refusal {
+      refused.push(Problem { line: row.line, reason: refusal.reason })
+    }
+
+    prove every record: Record { before.is_newer(record) or not current.is_newer(record) }
+  }
+
+  refused
 }
 
 // Hands an adjustment to each idle sender, for as long as teachers are due.
@@ -212,9 +240,7 @@ fn Worker.dispatch(edit self) {
   }
 
   claim before Books.address(current, _) {
-    last Clock.now returned now and every period in current.district.periods {
-      period.cutoff > now or current.closed.has(period.name)
-    }
+    last Clock.now returned now and current.has_closed_all_due(now)
   }
 
   claim before Requests.handle(request) {
