@@ -16,13 +16,23 @@ pub type Schedule {
   pub readonly sending: Map<Code, Int> = Map(),  // with the failures in a row so far
 }
   claim @sending.size <= max_sending
+  // No teacher is forgotten until they're dismissed.
+  claim every method except [dismiss] {
+    every teacher: Code { not (old self).has_turn(teacher) or @has_turn(teacher) }
+  }
 
 pub type Ending = settled | failed | refused
 
 pub fn Schedule.new(gather: Duration) -> Schedule { Schedule { gather } }
 
+spec fn Schedule.has_turn(self, teacher: Code) -> Bool {
+  @waiting.has(teacher) or @sending.has(teacher)
+}
+
 // The wait runs from a teacher's first change, so a stream of changes can't put off their pay.
 pub fn Schedule.note_change(edit self, teacher: Code, now: MonotonicTime) {
+  claim @waiting.has(teacher)
+
   if not @waiting.has(teacher) { @waiting[teacher] = Turn { due: now + @gather } }
 }
 
@@ -38,6 +48,11 @@ pub fn Schedule.hurry(edit self, now: MonotonicTime) {
 pub fn Schedule.start_next(edit self, now: MonotonicTime) -> Code? {
   // A teacher never has two requests under way.
   claim if result is some(teacher) { not (old @sending).has(teacher) and @sending.has(teacher) }
+
+  // No sender is left idle while a teacher is due.
+  claim if result is none and @sending.size < max_sending {
+    every teacher, turn in @waiting { turn.due > now or @sending.has(teacher) }
+  }
 
   if @sending.size >= max_sending { return none }
   var next: (Code, Turn)? = none
@@ -55,6 +70,8 @@ pub fn Schedule.start_next(edit self, now: MonotonicTime) -> Code? {
 // Ends a turn, and sets the next. Even a settled teacher gets one, for the changes that gathered
 // behind the adjustment.
 pub fn Schedule.finish(edit self, teacher: Code, ending: Ending, now: MonotonicTime) {
+  claim @waiting.has(teacher) and not @sending.has(teacher)
+
   failures = @sending.swap_remove(teacher) else panic("the teacher's turn had started")
   match ending {
     :settled => @note_change(teacher, now)
@@ -68,6 +85,10 @@ pub fn Schedule.finish(edit self, teacher: Code, ending: Ending, now: MonotonicT
 
 // Ends a turn, and drops any that's to come.
 pub fn Schedule.dismiss(edit self, teacher: Code) {
+  claim every other: Code {
+    @has_turn(other) == (other != teacher and (old self).has_turn(other))
+  }
+
   _ = @sending.swap_remove(teacher)
   _ = @waiting.swap_remove(teacher)
 }
