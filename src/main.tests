@@ -1,4 +1,5 @@
 // These tests run the real main on a simulated machine. Each begins on 2027-03-01 at 09:00 UTC.
+import file_details
 import json
 import tasks
 import server/scenarios {
@@ -256,6 +257,34 @@ test "a clock that goes back doesn't reopen a period" {
   })
 }
 
+test "a cutoff is put off only by an edit that the worker reads in time" {
+  with_district(() => {
+    expect run_once().exit_code == 0
+
+    is_in_time = each(true, false)
+    write_file("d/district.json", district_json.replace("2027-03-01T05", "2027-03-09T05"))
+    if is_in_time { expect run_once().exit_code == 0 }
+    move_clock(2h)
+    expect run_once().stderr.contains("period feb is closed") == not is_in_time
+  })
+}
+
+test "a running worker sends refused pay again after an hour" {
+  with_district(() => {
+    move_clock(2h)
+    Peers.unknown_teachers = ["ANN"]
+    send("a.csv", worked("ANN", [1]))
+    _ = start_command("run d --gather 0s")
+    wait(5s)
+    Peers.unknown_teachers = []
+    wait(59m)
+    expect posted("ANN").is_empty()
+
+    wait(1m)
+    expect posted("ANN") == ["1:10001:mar"]
+  })
+}
+
 test "with no open period, pay waits until the district adds one" {
   with_district(() => {
     write_file("d/district.json", district_json.replace("2127-01-01", "2027-04-02"))
@@ -392,7 +421,44 @@ test "a decision is refused if it doesn't fit the claims, now or when the worker
   })
 }
 
+test "resolve refuses a teacher, a day or a school that can't be right" {
+  with_district(() => {
+    send("a.csv", worked("ANN", [1]) + ["OAK,ANN,2027-02-01,1,ART,"])
+    expect run_once().exit_code == 0
+
+    (arguments, reason) = each(
+      ("../ANN 2027-02-01 morning ELM", "that teacher has no records"),
+      ("BO 2027-02-01 morning ELM", "that half day has no conflict"),
+      ("ANN 2027-02-02 morning ELM", "that half day has no conflict"),
+      ("ANN 2027-02-01 morning ' '", "the school is blank"),
+    )
+    expect run_command("resolve d {arguments}")
+      == CommandResult { exit_code: 1, stderr: "subpay: {reason}\n" }
+    expect files_in("decisions").is_empty()
+  })
+}
+
 // ## Failures
+
+test "a file that can't be used is reported, and the others go on" {
+  with_district(() => {
+    send("a.csv", worked("BO", [1]))
+    send("b.csv", worked("ANN", [1]))
+    write_file("d/decisions/a.json", "\{}")
+    write_file("d/decisions/b.json", "\{}")
+    main_host().edit_disk(
+      disk => for tray, name in Map.of_pairs([("inbox", "a.csv"), ("decisions", "a.json")]) {
+        with Fs, Disk, FileInfo, FileControl = edit disk {
+          file_details.chmod("d/{tray}/{name}", 0)
+        }
+      }
+    )
+    expect run_once().exit_code == 0
+    expect posted("ANN") == ["1:10001:feb"] and files_in("done").size == 4
+    expect rejections().count(text => text.contains("may not read the file")) == 2
+    expect rejections().count(text => text.starts_with("that isn't a decision")) == 1
+  })
+}
 
 // What payroll holds for each of the first days of February.
 fn paid(teacher: Str) -> List<Int> {
@@ -417,6 +483,30 @@ test "whatever fails, no timesheet is lost and each cent is posted once" {
     // A power cut during a move can leave a file in both folders, and then it's archived twice.
     expect Set.of(files_in("done").map(file => file.1)).size == 3
     expect files_in("inbox").is_empty() and files_in("working").is_empty()
+  })
+}
+
+test "whatever fails, refused pay is posted once, and what's posted stays in its period" {
+  with_district(() => {
+    send("a.csv", worked("ANN", [1, 2]))
+    expect run_once().exit_code == 0
+
+    Peers.unknown_teachers = ["ANN"]
+    send("a.csv", worked("ANN", [3]))
+    _ = simulate(() => run_once())
+
+    move_clock(2h)
+    Peers.unknown_teachers = []
+    send("b.csv", ["ELM,ANN,2027-02-03,2,4B,"])
+
+    // The first run may only learn that payroll refused the pending adjustment.
+    _ = run_once()
+    expect run_once().exit_code == 0
+    expect posted("ANN")[0] == "1:10001:feb 2:10001:feb"
+    expect posted("ANN")[1..].all(lines => not lines.contains("feb"))
+    expect paid("ANN") == [15000, 15000, 7500]
+    expect run_command("statement d ANN").stdout
+      .ends_with("Posted: 375.00\nNot yet confirmed: 0.00\nEarned: 375.00\n")
   })
 }
 
