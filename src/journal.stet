@@ -3,6 +3,8 @@ import bytes
 import error
 import server/wal
 import ./books { Books, Event }
+import ./days { Name }
+import ./timesheet
 
 pub unique type Journal { log: wal.BlockingLog }
 
@@ -34,7 +36,7 @@ pub fn Journal.save(edit self, edit current: Books) -> List<Event> {
 }
 
 fn replay(edit found: Books?, saved: [u8]) -> Bool {
-  events = bytes.try_decode<List<Event>>(saved) else return false
+  var events = bytes.try_decode<List<Event>>(saved) else return false
   if found is none {
     some(:configured(terms)) = events.first() else return false
     var first = Books.new(terms)
@@ -43,9 +45,30 @@ fn replay(edit found: Books?, saved: [u8]) -> Bool {
   }
 
   edit current = found else panic("the books were just made")
-  for event in events {
+  for edit event in events {
+    respace_names(edit event)
     current.replay(event) catch _ { return false }
   }
 
   true
+}
+
+// An older worker saved names with their no-break spaces. Left so, they'd match no new row, and
+// their school could neither correct nor withdraw them.
+fn respace_names(edit event: Event) {
+  if edit event is :recorded(record) {
+    respace(edit record.school)
+    if edit record.morning is some(class) { respace(edit class) }
+    if edit record.afternoon is some(class) { respace(edit class) }
+  } else if edit event is :decided(decision) {
+    respace(edit decision.school)
+    for edit school in decision.claimants { respace(edit school) }
+  }
+}
+
+fn respace(edit name: Name) {
+  if name.is_ascii() { return }
+
+  // A decision that was written by hand may list a claimant that's all spaces.
+  if Name.of(timesheet.single_spaced(name)) is some(spaced) { name = spaced }
 }

@@ -118,7 +118,7 @@ test "a timesheet is archived, remembered, and has its bad rows reported" {
 test "a file is left alone while it grows, or has a temporary name" {
   with_district(() => {
     _ = start_command("run d")
-    send("oak.csv.part", [])
+    send(each("oak.csv.part", "oak.csv.tmp", "oak.csv~", ".oak.csv"), [])
     for count in 1..10 {
       send("elm.csv", List.filled(count, "ELM,ANN,2027-02-01,1,4B,4B"))
       wait(500ms)
@@ -176,6 +176,19 @@ test "late, repeated and corrected records become differences" {
       "10:4999:feb 11:15000:feb 16:4999:feb",
       "10:-4999:feb 11:-4999:feb 16:-15000:feb",
     ]
+  })
+}
+
+test "a no-break space neither breaks a run nor makes a rival school" {
+  with_district(() => {
+    send("elm.csv", [
+      "Elm St,ANN,2027-02-01,1,Room 4,Room 4",
+      "Elm St,ANN,2027-02-02,1,Room\u{a0}4,Room\u{a0}4",
+      "Elm St,ANN,2027-02-03,1,Art,Art",
+      "Elm\u{a0}St,ANN,2027-02-03,2,Room 4,Room 4",
+    ])
+    expect run_once().exit_code == 0
+    expect posted("ANN") == ["1:15000:feb 2:15000:feb 3:15000:feb"]
   })
 }
 
@@ -324,6 +337,20 @@ test "neither gathering nor a long backoff makes a change miss its cutoff" {
     send("b.csv", worked("ANN", [1]))
     wait(1m)
     expect posted("ANN") == ["1:10001:feb"] and posted("BO") == ["1:10001:feb"]
+  })
+}
+
+test "gathering ends five minutes before a cutoff" {
+  with_district(() => {
+    send("a.csv", worked("ANN", [1]))
+    _ = start_command("run d --gather 2h")
+    wait(5s)
+    move_clock(54m)
+    wait(45s)
+    expect posted("ANN").is_empty()
+
+    wait(20s)
+    expect posted("ANN") == ["1:10001:feb"]
   })
 }
 

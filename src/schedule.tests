@@ -33,3 +33,14 @@ test "retries slow down to one in five minutes" {
     expect schedule.start_next(now - 1ms) is none
   }
 }
+
+test "in a hurry, a retry waits at most 15 seconds" {
+  start = Clock.monotonic()
+  var schedule = Schedule.new(0s)
+  schedule.note_change("ANN", start)
+  expect schedule.start_next(start) == "ANN"
+  schedule.finish("ANN", :refused, start)
+  schedule.hurry(start)
+  schedule.hurry(start + 10s)
+  expect schedule.start_next(start + 14s) is none and schedule.start_next(start + 15s) == "ANN"
+}

@@ -21,9 +21,9 @@ pub fn Problem.describe(self) -> Text {
 }
 
 // "4b" and " 4B" have to be one class, or a slip of the keyboard would break a run.
-pub fn normalize(name: Str) -> Text {
-  unicode.upper(unicode.name_key(name)).words().list().join(" ")
-}
+pub fn normalize(name: Str) -> Text { single_spaced(unicode.upper(unicode.name_key(name))) }
+
+pub fn single_spaced(name: Str) -> Text { unicode.words(name).join(" ") }
 
 // A bad cell costs only its row. If the file isn't a table with the right columns, none of it can
 // be trusted.

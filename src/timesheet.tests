@@ -50,3 +50,16 @@ test "a damaged row is never dropped in silence" (position: u8, byte: u8) {
   parsed = parse(contents)
   expect parsed.rows.size + parsed.problems.size >= 1
 }
+
+test "whichever cells are blank, a row is read or reported unless they all are" {
+  cells = ["ELM", "ANN", "2027-02-01", "1", "4B", "5A"]
+  filled = each(0..64)
+  row = List.filled_by(6, at => if (filled >> at) % 2 == 1 { "{cells[at]}" } else { " " })
+  parsed = parse(sheet([row.join(",")]))
+  expect parsed.rows.size + parsed.problems.size == if filled == 0 { 0 } else { 1 }
+  expect parsed.rows.size == if row[..4].any(cell => cell == " ") { 0 } else { 1 }
+}
+
+test "a name is the same however its accents and spaces are typed" {
+  expect normalize(each("école 4", "e\u{301}cole  4", "ÉCOLE\u{a0}4")) == "ÉCOLE 4"
+}
