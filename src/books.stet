@@ -317,8 +317,6 @@ pub fn Books.close_periods(edit self, now: Moment) {
 
   for period in copy @district.periods {
     invariant @district == old @district and identical(@accounts, old @accounts)
-    invariant (old @unsaved).is_prefix_of(@unsaved)
-    invariant @unsaved.size > (old @unsaved).size or identical(self, old self)
 
     if period.cutoff <= now and not @closed.has(period.name) { @change(:closed(period.name)) }
   }

@@ -50,8 +50,6 @@ pub proof fn order_and_repeats_are_ignored(
   spec a = received(start, one)
   spec b = received(start, other)
   prove every place: Place { place.record_in(a) == place.record_in(b) } by {
-    prove is_latest(place.record_in(a), place, start, one)
-    prove is_latest(place.record_in(b), place, start, other)
     one_latest(place.record_in(a), place.record_in(b), place, start, one, other)
   }
 
@@ -87,7 +85,8 @@ pub fn received(start: Books, records: [Record]) -> Books {
   var current = copy start
   for at, record in records {
     invariant current.district == start.district
-    invariant current.has_decisions_of(start, except: none)
+
+    // Each place holds the highest revision so far, which no order can change.
     invariant every place: Place {
       is_latest(place.record_in(current), place, start, records[..at])
     }
@@ -167,9 +166,6 @@ proof fn same_class(one: Books, other: Books, teacher: Code, date: Date, half: H
 
   prove every school: Name {
     one.record_for(teacher, date, school) == other.record_for(teacher, date, school)
-  } by {
-    spec place = Place { teacher, date, school }
-    prove place.record_in(one) == place.record_in(other)
   }
 
   prove one.decision_for(teacher, date, half) == other.decision_for(teacher, date, half)

@@ -216,11 +216,7 @@ fn submit_rows(edit current: Books, rows: [Row]) -> List<Problem> {
   }
 
   var refused = List<Problem>()
-  for at, row in rows {
-    invariant every done in rows[..at] {
-      refused.any(problem => problem.line == done.line) or not current.is_newer(done.record)
-    }
-
+  for row in rows {
     spec before = current
     current.submit(row.record) catch refusal {
       refused.push(Problem { line: row.line, reason: refusal.reason })
