@@ -20,9 +20,11 @@ import ./worker
 // There's no way around the functions whose claims say what's saved, sent and archived.
 claim never uses books.Books.replay except [books.Books.change, journal.replay]
 claim never uses books.Books.take_unsaved except [journal.Journal.save, journal.replay]
+claim never uses books.Books.configure except [worker.Worker.configure]
 claim never uses books.Books.address except [worker.Worker.dispatch]
 claim never uses books.Books.confirm except [worker.Worker.take_answer]
 claim never uses books.Books.abandon except [worker.Worker.take_answer]
+claim never uses payroll.Payroll.post except [worker.send_requests]
 claim never uses trays.Tray.finish except [worker.Worker.scan]
 
 // Turns schools' timesheets into pay adjustments for substitute teachers.
