@@ -15,6 +15,9 @@ SPEC.md leaves these open. Each has the answer that the program follows today.
    The next one, because the closed one can't be rewritten.
 5. **What does the payroll service offer?** The contract in README.md is assumed. Above all, it
    keeps at most one adjustment for each id.
+6. **What if a school sends two different rows with the same revision?** The first stands, and the
+   second is rejected if that revision is still the latest. So here the order does matter, despite
+   rule 5, until the school sends a higher revision.
 
 ## Rules that must always hold
 1. My posted lines add up, to the cent, to what my processed records earn, as soon as payroll has
@@ -29,10 +32,10 @@ SPEC.md leaves these open. Each has the answer that the program follows today.
 
 ## Other rules
 - A class is a name at one school. School and class names ignore case and spacing, and need a letter
-  or a digit. Teacher ids go to payroll in capitals.
+  or a digit. A no-break space is a space, even in a name that an older worker saved.
+- Teacher ids go to payroll in capitals.
 - Two teachers who cover the same class at the same time are both paid.
 - A half day earns half of its daily rate, and the morning gets an odd cent.
-- A row that repeats a school's current revision with other classes is rejected, and the first stands.
 - A row dated outside the school year is rejected. One dated later in the year is processed at once.
 - A bad cell rejects only its row. Broken CSV or a missing column rejects the whole file.
 - A file is taken once it has stayed the same for a second. Links and folders in the inbox are ignored.

@@ -65,6 +65,8 @@ pub fn Books.new(district: District) -> Books {
   Books { district, unsaved: [:configured(district)] }
 }
 
+// The spec functions from here to `replay` are the terms that claims about the books use.
+
 pub spec fn Books.record_for(self, teacher: Code, date: Date, school: Name) -> Record? {
   @accounts.get(teacher)?.days.get(date)?.records.get(school)
 }
