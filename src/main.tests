@@ -192,6 +192,20 @@ test "a no-break space neither breaks a run nor makes a rival school" {
   })
 }
 
+test "a character that can't be seen neither breaks a run nor hides a withdrawal" {
+  with_district(() => {
+    send("elm.csv", [
+      "Elm,ANN,2027-02-01,1,4B,4B",
+      "Elm,ANN,2027-02-02,1,4B\u{200b},4B\u{200b}",
+      "Elm,ANN,2027-02-03,1,4B,4B",
+      "Elm,BO,2027-02-01,1,4B,4B",
+      "\u{feff}Elm,BO,2027-02-01,2,,",
+    ])
+    expect run_once().exit_code == 0
+    expect (posted("ANN"), posted("BO")) == (["1:15000:feb 2:15000:feb 3:15000:feb"], [])
+  })
+}
+
 test "a teacher's changes gather into one adjustment" {
   with_district(() => {
     _ = start_command("run d --gather 30s")
