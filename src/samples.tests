@@ -1,6 +1,7 @@
 // Sample data that the tests share.
 import json
 import time { Date }
+import unicode
 import ./days { Decision, Half, Name, Record }
 import ./district { District }
 
@@ -50,4 +51,26 @@ pub fn decision(day: Int, half: Half, school: Str, claimants: List<Name>) -> Dec
 
 pub fn sheet(rows: [Text]) -> Text {
   "school,teacher,date,revision,morning,afternoon\n{rows.join("\n")}\n"
+}
+
+// Every character that has this property in Unicode's own tables.
+fn chars_with(property: Str) -> List<Char> {
+  ranges = unicode.property_ranges(property) else panic("that's a property")
+  var found = List<Char>()
+  for at in 0..ranges.size by 2 {
+    for code in ranges[at]..=ranges[at + 1] {
+      found.push(Char.of(u32(code)) else panic("that's a character"))
+    }
+  }
+
+  found
+}
+
+// Ways to write a name that all look like it. They use each character that shows as a space or as
+// nothing, apart from the control characters, for which a row is rejected.
+pub fn look_alikes(name: Str) -> List<Text> {
+  spaces = chars_with("White_Space").filter(c => not c.is_unsafe_to_print())
+  unseen = chars_with("Default_Ignorable_Code_Point").filter(c => not c.is_unsafe_to_print())
+  spaces.map(space => name.replace(" ", "{space}"))
+    + unseen.map(c => "{c} {c}" + unicode.nfd(name).char_list().map(each => "{each}{c}").join(""))
 }

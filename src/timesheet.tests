@@ -1,4 +1,4 @@
-import ./samples { record, sheet }
+import ./samples { look_alikes, record, sheet }
 
 fn problems(contents: [u8]) -> List<Text> { parse(contents).problems.map(each => each.describe()) }
 
@@ -62,4 +62,18 @@ test "whichever cells are blank, a row is read or reported unless they all are" 
 
 test "a name is the same however its accents and spaces are typed" {
   expect normalize(each("école 4", "e\u{301}cole  4", "ÉCOLE\u{a0}4")) == "ÉCOLE 4"
+}
+
+test "names that look the same are the same" {
+  for name in look_alikes("École 4") {
+    expect parse(sheet(["{name},ANN,2027-02-01,1,{name},{name}"]))
+      == Timesheet { rows: [Row { line: 2, record: record("ÉCOLE 4", 1, "ÉCOLE 4", "ÉCOLE 4") }] }
+  }
+}
+
+test "a dash isn't paid as a class, whatever is hidden beside it" {
+  for dash in look_alikes("- -") {
+    expect problems(sheet(["ELM,ANN,2027-02-01,1,4B,{dash}"]))
+      == ["line 2: afternoon has no letter or digit"]
+  }
 }
