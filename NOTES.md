@@ -31,8 +31,9 @@ SPEC.md leaves these open. Each has the answer that the program follows today.
 6. No timesheet is lost. Each row is either processed or reported with a reason.
 
 ## Other rules
-- A class is a name at one school. School and class names ignore case and spacing, and need a letter
-  or a digit. A no-break space is a space, even in a name that an older worker saved.
+- A class is a name at one school. School and class names need a letter or a digit. They ignore
+  case, extra spaces and invisible characters, and a no-break space is a space. So it is for names
+  that an older worker saved, and if two of its rows then have one revision, the first stands.
 - Teacher ids go to payroll in capitals.
 - Two teachers who cover the same class at the same time are both paid.
 - A half day earns half of its daily rate, and the morning gets an odd cent.

@@ -46,29 +46,29 @@ fn replay(edit found: Books?, saved: [u8]) -> Bool {
 
   edit current = found else panic("the books were just made")
   for edit event in events {
-    respace_names(edit event)
+    respell_names(edit event)
     current.replay(event) catch _ { return false }
   }
 
   true
 }
 
-// An older worker saved names with their no-break spaces. Left so, they'd match no new row, and
-// their school could neither correct nor withdraw them.
-fn respace_names(edit event: Event) {
+// An older worker saved names with their no-break spaces and invisible characters. Left so, they'd
+// match no new row, and their school could neither correct nor withdraw them.
+fn respell_names(edit event: Event) {
   if edit event is :recorded(record) {
-    respace(edit record.school)
-    if edit record.morning is some(class) { respace(edit class) }
-    if edit record.afternoon is some(class) { respace(edit class) }
+    respell(edit record.school)
+    if edit record.morning is some(class) { respell(edit class) }
+    if edit record.afternoon is some(class) { respell(edit class) }
   } else if edit event is :decided(decision) {
-    respace(edit decision.school)
-    for edit school in decision.claimants { respace(edit school) }
+    respell(edit decision.school)
+    for edit school in decision.claimants { respell(edit school) }
   }
 }
 
-fn respace(edit name: Name) {
-  if name.is_ascii() { return }
+fn respell(edit name: Name) {
+  if name.is_ascii() or timesheet.as_seen(name) == name { return }
 
   // A decision that was written by hand may list a claimant that's all spaces.
-  if Name.of(timesheet.single_spaced(name)) is some(spaced) { name = spaced }
+  if Name.of(timesheet.normalize(name)) is some(plain) { name = plain }
 }

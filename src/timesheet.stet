@@ -21,9 +21,13 @@ pub fn Problem.describe(self) -> Text {
 }
 
 // "4b" and " 4B" have to be one class, or a slip of the keyboard would break a run.
-pub fn normalize(name: Str) -> Text { single_spaced(unicode.upper(unicode.name_key(name))) }
+pub fn normalize(name: Str) -> Text { unicode.upper(unicode.name_key(as_seen(name))) }
 
-pub fn single_spaced(name: Str) -> Text { unicode.words(name).join(" ") }
+// The name without the characters that can't be seen, and with one plain space between its words.
+pub fn as_seen(name: Str) -> Text {
+  visible = unicode.split_where(name, c => unicode.is_default_ignorable(c)).join("")
+  unicode.words(visible).join(" ")
+}
 
 // A bad cell costs only its row. If the file isn't a table with the right columns, none of it can
 // be trusted.
@@ -80,11 +84,12 @@ fn read_name(reader: csv.Reader, column: Str) -> Name? {
   }
 
   // A dash that was meant as a blank mustn't be paid as a class.
-  if not text.is_empty() and not text.char_list().any(c => unicode.is_letter(c) or c.is_digit()) {
+  name = normalize(text)
+  if not text.is_empty() and not name.char_list().any(c => unicode.is_letter(c) or c.is_digit()) {
     fail Invalid { reason: "{column} has no letter or digit" }
   }
 
-  Name.of(normalize(text))
+  Name.of(name)
 }
 
 fn cell(reader: csv.Reader, column: Str) -> Str {
