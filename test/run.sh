@@ -25,12 +25,13 @@ mkfifo year/inbox/pipe
 ln -s ../district.json year/inbox/link
 echo nonsense > "year/inbox/$(printf '%0255d' 0)"
 echo nonsense > "year/inbox/$(printf 'caf\351.csv')"
+truncate -s 1T year/inbox/backup.zip  # This takes no room on the disk.
 
 # Payroll isn't there yet.
 code=0
 "$PROGRAM" run year --once || code=$?
 test $code = 3
-test "$(ls year/rejected | wc -l)" = 2
+test "$(ls year/rejected | wc -l)" = 3
 "$PROGRAM" status year | grep -qF 'T100 2026-12-01 afternoon: ELM (4B), OAK (ART)'
 
 python3 "$demo/payroll.py" "$PORT" &
