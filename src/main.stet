@@ -27,6 +27,22 @@ claim never uses books.Books.abandon except [worker.Worker.take_answer]
 claim never uses payroll.Payroll.post except [worker.send_requests]
 claim never uses trays.Tray.finish except [worker.Worker.scan]
 
+// Others write the files that the worker reads, so none may be big enough to use up its memory.
+claim before io.read(_, max_bytes) { max_bytes <= 256_000_000 }
+
+claim never uses files.read except [
+  io.read,
+  io.list,
+  io.list_names,
+  io.make_folders,
+  io.rename,
+  io.rename_new,
+  io.save,
+  journal.open,
+  journal.read,
+  journal.Journal.save,
+]
+
 // Turns schools' timesheets into pay adjustments for substitute teachers.
 data Options { command: Command }
 
