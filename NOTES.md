@@ -38,7 +38,8 @@ SPEC.md leaves these open. Each has the answer that the program follows today.
 - Two teachers who cover the same class at the same time are both paid.
 - A half day earns half of its daily rate, and the morning gets an odd cent.
 - A row dated outside the school year is rejected. One dated later in the year is processed at once.
-- A bad cell rejects only its row. Broken CSV or a missing column rejects the whole file.
+- A bad cell rejects only its row. Broken CSV, a missing column or a size over 256 MB rejects the
+  whole file.
 - A file is taken once it has stayed the same for a second. Links and folders in the inbox are ignored.
 - A decision stands until the clerk changes it. It's set aside while its winner has withdrawn or a
   school that it didn't know of claims that half day, and applies again afterward. If only one claim

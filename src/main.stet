@@ -27,7 +27,7 @@ claim never uses books.Books.abandon except [worker.Worker.take_answer]
 claim never uses payroll.Payroll.post except [worker.send_requests]
 claim never uses trays.Tray.finish except [worker.Worker.scan]
 
-// Others write the files that the worker reads, so none may be big enough to use up its memory.
+// Others write the files that the worker reads, and a stray one may be larger than its memory.
 claim before io.read(_, max_bytes) { max_bytes <= 256_000_000 }
 
 claim never uses files.read except [

@@ -4,6 +4,12 @@ import io
 import system
 import time
 
+// Files are read whole. This is room for a year of about 16,000 teachers' rows.
+pub const max_file_bytes = 256_000_000
+
+// The fault is in this one file, so the others can go on.
+pub data Unreadable { reason: Text }
+
 pub type Tray {
   top: Path,
   name: Text,
@@ -51,9 +57,16 @@ fn is_temporary(name: Str) -> Bool {
 
 pub fn Tray.is_empty(self) -> Bool { @last_seen.is_empty() }
 
-// Returns none if the file's sender has made it unreadable.
-pub fn Tray.read(self, name: Str) -> List<u8>? {
-  io.read("{@working()}/{name}") catch io.Error { reason: :denied, .. } { none }
+pub fn Tray.read(self, name: Str) -> List<u8> {
+  io.read("{@working()}/{name}", max_file_bytes) catch e {
+    reason: Text = match e.reason {
+      :denied => "the worker may not read the file"
+      :too_large => "the file is over {max_file_bytes / 1_000_000} MB"
+      else => fail e
+    }
+
+    fail Unreadable { reason }
+  }
 }
 
 // Archives a file, with a report of what was wrong with it, if anything was.

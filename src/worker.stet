@@ -13,11 +13,10 @@ import ./journal { Journal }
 import ./payroll { Outcome, Payroll }
 import ./schedule { Ending, Schedule, max_sending }
 import ./timesheet { Problem, Row }
-import ./trays { Tray }
+import ./trays { Tray, Unreadable }
 
 const scan_interval = 1s
 const last_call = 5m  // This close to a cutoff, waiting could cost a teacher a whole period.
-const unreadable: Text = "nothing was processed: the worker may not read the file"
 
 pub data Options {
   gather: Duration,       // how long a teacher's changes gather before they're sent
@@ -113,7 +112,7 @@ fn Worker.is_idle(self) -> Bool {
 }
 
 fn read_district(folder: Path) -> District {
-  json.decode_strict<District>(io.read("{folder}/district.json")) catch e {
+  json.decode_strict<District>(io.read("{folder}/district.json", trays.max_file_bytes)) catch e {
     fail BadDistrict { reason: "{e}" }
   }
 }
@@ -162,26 +161,24 @@ fn Worker.scan(edit self) {
 
   for name in @inbox.collect() {
     if not tasks.yield_now() { return }
-    problems = if @inbox.read(name) is some(contents) {
-      @take_timesheet(contents)
-    } else {
-      [unreadable]
-    }
+    problems = @take_timesheet(@inbox.read(name)) catch Unreadable(file) { unprocessed(file) }
 
     @save()
     @inbox.finish(name, problems)
   }
 
   for name in @decisions.collect() {
-    problems = if @decisions.read(name) is some(contents) {
-      clerk.take_decision(edit @books, contents)
-    } else {
-      [unreadable]
+    problems = clerk.take_decision(edit @books, @decisions.read(name)) catch Unreadable(file) {
+      unprocessed(file)
     }
 
     @save()
     @decisions.finish(name, problems)
   }
+}
+
+fn unprocessed(file: Unreadable) -> List<Text> {
+  [Problem { line: none, reason: file.reason }.describe()]
 }
 
 // A mistake in the file mustn't stop the pay, so the last good version stays in force.
