@@ -325,6 +325,20 @@ test "with no open period, pay waits until the district adds one" {
   })
 }
 
+// One day's work for each of five times as many teachers as there are senders.
+fn crowd() -> List<Text> {
+  List.filled_by(40, number => "ELM,T{number},2027-02-01,1,4B,4B")
+}
+
+test "with no open period, a run ends promptly however many are owed" {
+  with_district(() => {
+    write_file("d/district.json", district_json.replace("2127-01-01", "2027-04-02"))
+    move_clock(24h * 60)
+    send("a.csv", crowd())
+    expect start_command("run d --once").wait_for_exit(2s) == 3
+  })
+}
+
 test "what payroll refuses stays owed, until it's accepted or withdrawn" {
   with_district(() => {
     Peers.unknown_teachers = ["ANN", "TYPO"]
