@@ -339,6 +339,31 @@ test "with no open period, a run ends promptly however many are owed" {
   })
 }
 
+type Fate = posted | refused | unanswered | unreachable | no_open_period
+
+test "however a turn ends, the next teacher's begins at once" {
+  with_district(() => {
+    teachers = List.filled_by(40, number => "T{number + 100}")
+    match each(Fate.all) {
+      :posted => {}
+      :refused => Peers.unknown_teachers = teachers
+      :unanswered => set_peer("payroll", :status(503))
+      :unreachable => set_peer("payroll", :down)
+      :no_open_period => {
+        write_file("d/district.json", district_json.replace("2127-01-01", "2027-04-02"))
+        move_clock(24h * 60)
+      }
+    }
+
+    // The crowd works on a Saturday, so its turns end with nothing to send.
+    send("a.csv", crowd().map(row => row.replace("02-01", "02-06")))
+    send("b.csv", teachers.flat_map(teacher => worked(teacher, [1])))
+    process = start_command(each("run d --once", "run d --gather 0s"))
+    wait(2s)
+    expect teachers.all(teacher => process.stderr().contains(teacher))
+  })
+}
+
 test "what payroll refuses stays owed, until it's accepted or withdrawn" {
   with_district(() => {
     Peers.unknown_teachers = ["ANN", "TYPO"]
