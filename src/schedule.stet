@@ -44,6 +44,12 @@ pub fn Schedule.hurry(edit self, now: MonotonicTime) {
   }
 }
 
+// Whether a teacher is due, and there's room for their turn.
+pub fn Schedule.can_start(self, now: MonotonicTime) -> Bool {
+  @sending.size < max_sending
+    and @waiting.any((teacher, turn) => turn.due <= now and not @sending.has(teacher))
+}
+
 // Starts the turn of the teacher who has been due for longest, if there's room.
 pub fn Schedule.start_next(edit self, now: MonotonicTime) -> Code? {
   // A teacher never has two requests under way.
@@ -53,6 +59,9 @@ pub fn Schedule.start_next(edit self, now: MonotonicTime) -> Code? {
   claim if result is none and @sending.size < max_sending {
     every teacher, turn in @waiting { turn.due > now or @sending.has(teacher) }
   }
+
+  // The worker doesn't wait while a turn can start, so it would spin if these disagreed.
+  claim (result is not none) == (old self).can_start(now)
 
   if @sending.size >= max_sending { return none }
   var next: (Code, Turn)? = none

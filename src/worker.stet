@@ -101,7 +101,13 @@ fn Worker.work(edit self) {
     @dispatch()
     if @options.stops_when_idle and @is_idle() { return }
 
-    _ = tasks.limit_waits(next_scan - Clock.monotonic(), () => queue.wait_for_item(answers))
+    // A turn that found no open period has made room for another, and no answer will say so.
+    if @schedule.can_start(Clock.monotonic()) {
+      _ = tasks.yield_now()
+    } else {
+      _ = tasks.limit_waits(next_scan - Clock.monotonic(), () => queue.wait_for_item(answers))
+    }
+
     for answer in queue.drain(answers) { @take_answer(answer) }
     @save()
   }
