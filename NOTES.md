@@ -17,7 +17,25 @@ SPEC.md leaves these open. Each has the answer that the program follows today.
    keeps at most one adjustment for each id.
 6. **What if a school sends two different rows with the same revision?** The first stands, and the
    second is rejected if that revision is still the latest. So here the order does matter, despite
-   rule 5, until the school sends a higher revision.
+   rule 5, until the school sends a higher revision. Files that are waiting together are read in
+   order of name, not of arrival.
+7. **Will every school upload under a temporary name?** It's assumed. If one doesn't, and its upload
+   pauses for over a second, the file is taken as it is. Rows that come after that land in done/
+   unread and perhaps unreported, despite rule 6, and a row that's cut in its last cell is paid as
+   cut. A longer wait would make that rarer. A closing row or a row count would rule it out.
+8. **How should a district recover from an out-of-date journal?** There's no way yet. Nothing warns
+   that it's out of date until payroll holds other amounts under a teacher's next id, and then that
+   teacher's pay stops for good. Recovery needs a way to ask payroll what it holds.
+9. **Should a doubtful district.json be refused?** It's obeyed within a second. A cutoff that's
+   mistyped into the past closes its period for good, so pay moves to a later one or waits. A holiday
+   that's mistyped into another year is ignored, so the real one breaks runs.
+10. **Is there a list of schools and classes?** No, so any name is taken without a warning. "4B" and
+    "4 B" are two classes, which breaks a run, and "N/A" is paid as a class. A correction under a
+    misspelled school corrects nothing.
+11. **Can a school's file be hostile or written by hand?** Neither is allowed for. A file under the
+    size limit that's all commas or bad rows can take over 8 GB, and stop a worker with less until
+    it's moved out of working/. In an extra column, a bare `"` as a ditto mark on two rows joins them
+    into one, as CSV says, so the second is lost unreported.
 
 ## Rules that must always hold
 1. My posted lines add up, to the cent, to what my processed records earn, as soon as payroll has
@@ -46,7 +64,8 @@ SPEC.md leaves these open. Each has the answer that the program follows today.
   is left, that one is paid.
 - A line goes to the first open period whose `last_day` isn't before the work. A period closes at the
   very moment of its cutoff. If none is open, the teacher's pay waits until one is added.
-- A cutoff can be put off only if the worker reads the edit before that cutoff comes.
+- A cutoff can be put off only if the worker reads the edit before that cutoff comes. A period is
+  known by its name, so one that's renamed is a new one.
 - A change to the calendar or the rates applies to the whole year, and its differences are sent like
   any others. The `year` can't change, the year can't leave out a day that's claimed, and it spans at
   most 366 days. A running worker keeps the last good district.json while the file is bad.
